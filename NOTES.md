@@ -1,0 +1,27 @@
+# Notes
+
+## Open questions about the spec
+- **What does the walker do after a flagged pass?** We assume that they go back to the start of the
+  same line and walk it the same way. If they'd rather carry on and come back later, the logger has
+  to say so with `go_to_line`, since nothing in the readings shows which line is being walked.
+- **Which buttons are there?** The spec names only the one for marks. Counting marks needs an
+  end-of-pass button too, and obstacles need one for leaving the line and one for rejoining it.
+- **Should the lag be corrected, or only reported?** We do both. Outward rows stay where they were
+  walked and return rows are moved to fit them, so the whole map is displaced outward by the lag of
+  one pass. A `max_lag` of 0 moves nothing.
+- **Is a baseline one level for the whole pass?** We assume so. Drift during one pass stays in its
+  row, and a ditch that runs along more than half of a line is taken for that line's baseline.
+- **Should a pass be flagged for an odd pace?** It isn't. So a missed press and an extra one in the
+  same pass cancel out unnoticed, unless the extra one came with no reading since the last.
+
+## Rules that must always hold
+1. Every row has the same number of cells.
+2. Every row runs the same way, and what I read between two marks lands between those marks,
+   however fast I walked, apart from the lag correction.
+3. Ground that I skipped stays blank, and nothing that I read on the detour gets into the map.
+4. A pass with the wrong number of marks is flagged, and changes nothing about any later row.
+5. The instrument's level drifting from one pass to the next doesn't show in the map.
+6. Correcting lag never moves a row further than I allowed, and errors don't add up across the field.
+
+## Other rules
+- Readings before a pass's first mark and after its last are ignored.
