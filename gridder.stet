@@ -5,5 +5,67 @@ pub module
 must only panic explicitly
 
 import ./pace
+import ./pass { Marks, Pass }
 
 pub type Reading = pace.Reading
+pub type Direction = pass.Direction
+
+pub type BadMarks = fewer_than_two | first_not_zero | not_rising
+
+pub data Row {
+  // Lines are numbered from 0.
+  line: Int,
+
+  // These run from the first mark to the last in every row.
+  cells: List<Int?>,
+}
+
+// Why a pass has to be walked again.
+pub type Repeat =
+  // Holds how many marks were pressed.
+  | wrong_mark_count(Int)
+
+  // Nothing was read between two presses. Holds the first of them, counting from 1.
+  | no_readings_after_mark(Int)
+
+// One field, walked a line at a time.
+pub type Survey { marks: Marks, line: Size = 0, pass: Pass }
+
+// Begins a survey. `marks` gives each mark's distance from the start of line 0, in cells, and is
+// the same for every line. So it rises from 0, and ends with the number of cells in a row.
+export fn Survey.new(marks: [u32]) -> Survey fails BadMarks {
+  if marks.size < 2 { fail :fewer_than_two }
+  if marks[0] != 0 { fail :first_not_zero }
+  for index in 1..marks.size {
+    if marks[index] <= marks[index - 1] { fail :not_rising }
+  }
+
+  Survey { marks: copy marks, pass: Pass.new() }
+}
+
+// Returns the line that is being walked, or is to be walked next.
+export fn Survey.current_line(self) -> Int { @line }
+
+// Returns the way that the current line has to be walked.
+export fn Survey.direction(self) -> Direction {
+  if @line % 2 == 0 { :outward } else { :homeward }
+}
+
+// Call this for each reading. The instrument has to give them at a steady rate.
+export fn Survey.add_reading(edit self, reading: Reading) { @pass.add_reading(reading) }
+
+// Call this as the walker passes each mark, including those at both ends of the line.
+export fn Survey.press_mark(edit self) { @pass.press_mark() }
+
+// Returns the current line's row, and moves on to the next line. If it fails, the pass is
+// forgotten, and the same line has to be walked again in the same direction.
+export fn Survey.end_pass(edit self) -> Row fails Repeat {
+  walked = replace(edit @pass, Pass.new())
+  if walked.mark_count() != @marks.size { fail :wrong_mark_count(walked.mark_count()) }
+  if walked.find_empty_span() is some(span) { fail :no_readings_after_mark(span + 1) }
+
+  cells = walked.lay_out(@marks, @direction()).map(cell => cell.map(value => Int(value)))
+  row = Row { line: @line, cells }
+  @line += 1
+  row
+}

@@ -1,0 +1,71 @@
+// Presses a mark, and then another after each span's readings.
+fn Survey.walk(edit self, spans: [List<Reading>]) -> Row {
+  @press_mark()
+  for span in spans {
+    for reading in span { @add_reading(reading) }
+    @press_mark()
+  }
+
+  @end_pass()
+}
+
+test "marks have to rise from zero" {
+  expect Survey.new([]) fails :fewer_than_two
+  expect Survey.new([0]) fails :fewer_than_two
+  expect Survey.new([1, 2]) fails :first_not_zero
+  expect Survey.new([0, 2, 2]) fails :not_rising
+  expect Survey.new([0, 3, 2]) fails :not_rising
+}
+
+test "each span fills its own cells, whatever the pace" {
+  var survey = Survey.new([0, 2, 4, 5])
+  row = survey.walk([[-9, -7, -3, -1], [0], [5, 6, 7]])
+  expect row.line == 0 and row.cells == [-8, -2, 0, 0, 6]
+}
+
+test "every other pass is reversed, and meets uneven marks from the far end" {
+  var survey = Survey.new([0, 3, 5])
+  for line in 0..4 {
+    expect survey.current_line() == line
+    expect survey.direction() == if line is 0 | 2 { :outward } else { :homeward }
+
+    row = if line is 0 | 2 {
+      survey.walk([[-2, -1, 0], [1, 2]])
+    } else {
+      survey.walk([[2, 1], [0, -1, -2]])
+    }
+
+    expect row.line == line and row.cells == [-2, -1, 0, 1, 2]
+  }
+}
+
+test "readings from before the first mark and after the last are ignored" {
+  var survey = Survey.new([0, 2])
+  survey.add_reading(999)
+  survey.press_mark()
+  survey.add_reading(0)
+  survey.add_reading(1)
+  survey.press_mark()
+  survey.add_reading(999)
+  expect survey.end_pass().cells == [0, 1]
+}
+
+test "a pass with the wrong number of marks is flagged, and its repeat takes its place" {
+  var survey = Survey.new([0, 1, 2])
+  _ = survey.walk([[0], [1]])
+
+  expect survey.end_pass() fails :wrong_mark_count(0)
+  expect survey.walk([]) fails :wrong_mark_count(1)
+  expect survey.walk([[7, 7]]) fails :wrong_mark_count(2)
+  expect survey.walk([[7], [7], [7]]) fails :wrong_mark_count(4)
+
+  row = survey.walk([[5], [0]])
+  expect row.line == 1 and row.cells == [0, 5]
+}
+
+test "a double press is flagged even if a missed one makes the count right" {
+  var survey = Survey.new([0, 1, 2])
+  expect survey.walk([[], [1, 2]]) fails :no_readings_after_mark(1)
+  expect survey.walk([[1, 2], []]) fails :no_readings_after_mark(2)
+  expect survey.current_line() == 0
+}

@@ -1,0 +1,52 @@
+// Records one walk along a line, and lays it out on the map.
+
+import ./pace { Reading }
+
+// An outward pass starts at the first mark, and a homeward one at the last.
+pub type Direction = outward | homeward
+
+// Each mark's distance along a row, in cells.
+pub type Marks = List<u32>
+  where it.size >= 2,
+    it[0] == 0,
+    every far in 0..it.size {
+      every near in 0..far { it[near] < it[far] }
+    }
+
+// What was read from one mark until the next, in the order it was read.
+pub data Span { readings: List<Reading> }
+
+// Each press of the mark button opens a span, so the last span lies beyond the end of the line.
+pub type Pass { pub readonly spans: List<Span> = [] }
+
+pub fn Pass.new() -> Pass { Pass {} }
+
+pub fn Pass.add_reading(edit self, reading: Reading) {
+  if edit @spans.last() is some(span) { span.readings.push(reading) }
+}
+
+pub fn Pass.press_mark(edit self) { @spans.push(Span { readings: [] }) }
+
+pub fn Pass.mark_count(self) -> Size { @spans.size }
+
+// Returns the first span between two marks that has nothing to put on the map.
+pub fn Pass.find_empty_span(self) -> Size? {
+  @spans.first_items(max(@spans.size - 1, 0)).find_where(span => span.readings.is_empty())
+}
+
+// Returns a value for each cell from the first mark to the last, whichever way the line was walked.
+pub fn Pass.lay_out(self, marks: Marks, direction: Direction) -> List<Reading?> {
+  require marks.size == @mark_count(), @find_empty_span() is none
+
+  var cells = List<Reading?>()
+  for end in 1..marks.size {
+    cell_count = marks[end] - marks[end - 1]
+    span = @spans[if direction is :outward { end - 1 } else { marks.size - 1 - end }]
+    for cell in 0..Int(cell_count) {
+      walked = if direction is :outward { cell } else { cell_count - 1 - cell }
+      cells.push(pace.cell_value(span.readings, cell_count, walked))
+    }
+  }
+
+  cells
+}
