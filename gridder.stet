@@ -51,6 +51,9 @@ export fn Survey.direction(self) -> Direction {
   if @line % 2 == 0 { :outward } else { :homeward }
 }
 
+// Returns how many marks have been pressed in this pass so far.
+export fn Survey.marks_pressed(self) -> Int { @pass.mark_count() }
+
 // Call this for each reading. The instrument has to give them at a steady rate.
 export fn Survey.add_reading(edit self, reading: Reading) { @pass.add_reading(reading) }
 

@@ -1,0 +1,124 @@
+// A small logger, with standard input in place of the serial port and the buttons. Each line of
+// input is a reading, or the name of a button. Rows go to standard output as CSV, each as soon as its
+// pass ends, and messages for the walker go to standard error.
+#include <errno.h>
+#include <inttypes.h>
+#include <stdio.h>
+#include <stdlib.h>
+#include <string.h>
+
+#include "gridder.h"
+
+static bool parse_number(const char *text, long long low, long long high, long long *number) {
+  char *end;
+  errno = 0;
+  *number = strtoll(text, &end, 10);
+  return errno == 0 && end != text && *end == '\0' && low <= *number && *number <= high;
+}
+
+static void announce_line(const gridder_Survey *survey) {
+  bool is_outward = gridder_Survey_direction(survey) == gridder_Direction_outward;
+  fprintf(stderr, "Walk line %" PRId64 " %s.\n", gridder_Survey_current_line(survey),
+          is_outward ? "outward" : "homeward");
+}
+
+static void write_row(const gridder_Row *row) {
+  printf("%" PRId64, row->line);
+  for (size_t i = 0; i < row->cells.size; i++) {
+    putchar(',');
+    if (row->cells.data[i].is_some) printf("%" PRId64, row->cells.data[i].value);
+  }
+  putchar('\n');
+
+  // The walker mustn't carry on in the belief that rows are being saved.
+  if (fflush(stdout) != 0 || ferror(stdout)) {
+    perror("Can't save the row");
+    exit(1);
+  }
+}
+
+static void ask_for_repeat(gridder_Repeat why) {
+  if (why.kind == gridder_Repeat_wrong_mark_count) {
+    fprintf(stderr, "REPEAT: wrong number of marks (%" PRId64 ").\n", why.wrong_mark_count);
+  } else {
+    fprintf(stderr, "REPEAT: no readings after mark %" PRId64 ".\n", why.no_readings_after_mark);
+  }
+}
+
+static void end_pass(gridder_Survey *survey) {
+  gridder_RowOrRepeat outcome = gridder_Survey_end_pass(survey);
+  if (outcome.kind == gridder_RowOrRepeat_ok) {
+    write_row(&outcome.ok);
+    gridder_drop_Row(&outcome.ok);
+  } else {
+    ask_for_repeat(outcome.failed);
+  }
+  announce_line(survey);
+}
+
+// Returns false if the text is neither a reading nor a button.
+static bool push(gridder_Survey *survey, const char *text) {
+  long long number;
+  if (parse_number(text, INT32_MIN, INT32_MAX, &number)) {
+    gridder_Survey_add_reading(survey, (int32_t)number);
+  } else if (strcmp(text, "mark") == 0) {
+    gridder_Survey_press_mark(survey);
+  } else if (strcmp(text, "end") == 0) {
+    end_pass(survey);
+  } else {
+    return false;
+  }
+  return true;
+}
+
+// Returns false if anything was lost. Noise on the cable doesn't stop the survey.
+static bool log_survey(gridder_Survey *survey) {
+  bool is_complete = true;
+  char *text = NULL;
+  size_t capacity = 0;
+
+  announce_line(survey);
+  for (long long number = 1; getline(&text, &capacity, stdin) >= 0; number++) {
+    text[strcspn(text, "\r\n")] = '\0';
+    if (text[0] == '\0' || push(survey, text)) continue;
+    fprintf(stderr, "Ignored input line %lld, which is garbled.\n", number);
+    is_complete = false;
+  }
+  if (ferror(stdin)) {
+    perror("Can't read the input");
+    is_complete = false;
+  }
+  free(text);
+
+  if (gridder_Survey_marks_pressed(survey) > 0) {
+    fprintf(stderr, "The last pass was never ended, so it has no row.\n");
+    is_complete = false;
+  }
+  return is_complete;
+}
+
+static _Noreturn void exit_with_usage(void) {
+  fprintf(stderr, "Usage: logger MARK...\n"
+                  "Give two or more marks, as distances in cells that rise from 0.\n");
+  exit(2);
+}
+
+static uint32_t parse_cells(const char *argument) {
+  long long cells;
+  if (!parse_number(argument, 0, UINT32_MAX, &cells)) exit_with_usage();
+  return (uint32_t)cells;
+}
+
+int main(int argc, char **argv) {
+  if (argc < 2) exit_with_usage();
+  size_t mark_count = (size_t)argc - 1;
+  uint32_t marks[mark_count];
+  for (size_t i = 0; i < mark_count; i++) marks[i] = parse_cells(argv[i + 1]);
+
+  gridder_SurveyOrBadMarks made = gridder_Survey_new((gridder_U32Slice){marks, mark_count});
+  if (made.kind == gridder_SurveyOrBadMarks_failed) exit_with_usage();
+
+  bool is_complete = log_survey(&made.ok);
+  gridder_drop_Survey(&made.ok);
+  return is_complete ? 0 : 1;
+}
