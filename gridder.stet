@@ -16,7 +16,7 @@ pub data Row {
   // Lines are numbered from 0.
   line: Int,
 
-  // These run from the first mark to the last in every row.
+  // These run from the first mark to the last in every row. A blank cell is none.
   cells: List<Int?>,
 }
 
@@ -59,6 +59,14 @@ export fn Survey.add_reading(edit self, reading: Reading) { @pass.add_reading(re
 
 // Call this as the walker passes each mark, including those at both ends of the line.
 export fn Survey.press_mark(edit self) { @pass.press_mark() }
+
+// Call this when the walker steps off the line to go around an obstacle. Everything from the last
+// mark until the first one after `rejoin_line` stays blank. Marks on the way still have to be
+// pressed.
+export fn Survey.leave_line(edit self) { @pass.leave_line() }
+
+// Call this when the walker is back on the line. Each pass begins on the line.
+export fn Survey.rejoin_line(edit self) { @pass.rejoin_line() }
 
 // Returns the current line's row, and moves on to the next line. If it fails, the pass is
 // forgotten, and the same line has to be walked again in the same direction.

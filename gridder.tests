@@ -9,6 +9,20 @@ fn Survey.walk(edit self, spans: [List<Reading>]) -> Row {
   @end_pass()
 }
 
+// Pushes a pass that's written as the logger's input is, but on one line.
+fn Survey.play(edit self, events: Str) -> Row {
+  for event in events.words() {
+    match event {
+      "mark" => @press_mark()
+      "leave" => @leave_line()
+      "rejoin" => @rejoin_line()
+      else => @add_reading(Reading(event.to_int() else panic("not an event")))
+    }
+  }
+
+  @end_pass()
+}
+
 test "marks have to rise from zero" {
   expect Survey.new([]) fails :fewer_than_two
   expect Survey.new([0]) fails :fewer_than_two
@@ -41,13 +55,7 @@ test "every other pass is reversed, and meets uneven marks from the far end" {
 
 test "readings from before the first mark and after the last are ignored" {
   var survey = Survey.new([0, 2])
-  survey.add_reading(999)
-  survey.press_mark()
-  survey.add_reading(0)
-  survey.add_reading(1)
-  survey.press_mark()
-  survey.add_reading(999)
-  expect survey.end_pass().cells == [0, 1]
+  expect survey.play("999 mark 0 1 mark 999").cells == [0, 1]
 }
 
 test "a pass with the wrong number of marks is flagged, and its repeat takes its place" {
@@ -68,4 +76,39 @@ test "a double press is flagged even if a missed one makes the count right" {
   expect survey.walk([[], [1, 2]]) fails :no_readings_after_mark(1)
   expect survey.walk([[1, 2], []]) fails :no_readings_after_mark(2)
   expect survey.current_line() == 0
+}
+
+test "a detour blanks the whole of its span, whichever way it was walked" {
+  var survey = Survey.new([0, 1, 3, 4, 5])
+  expect survey.play("mark -1 mark 9 leave 9 rejoin 9 mark 0 mark 1 mark").cells
+    == [-1, none, none, 0, 1]
+  expect survey.play("mark 1 mark 0 mark 9 leave 9 rejoin 9 mark -1 mark").cells
+    == [-1, none, none, 0, 1]
+}
+
+test "a detour can pass several marks, with or without readings" {
+  var survey = Survey.new([0, 1, 2, 3, 4])
+  expect survey.play("mark leave mark mark 9 rejoin mark 0 mark").cells == [none, none, none, 0]
+}
+
+test "a pass can begin or end off the line, and the next one begins on it" {
+  var survey = Survey.new([0, 1, 2])
+  expect survey.play("leave mark 9 rejoin mark 0 mark").cells == [none, 0]
+  expect survey.play("mark 0 mark leave 9 mark").cells == [none, 0]
+  expect survey.play("mark 0 mark 1 mark").cells == [0, 1]
+}
+
+test "a line that is blocked from end to end is a blank row" {
+  var survey = Survey.new([0, 1, 2])
+  expect survey.play("leave mark mark mark").cells == [none, none]
+}
+
+test "a detour outside the marks blanks nothing" {
+  var survey = Survey.new([0, 2])
+  expect survey.play("leave 9 rejoin mark 0 1 mark leave").cells == [0, 1]
+}
+
+test "a mark that is missed on a detour is flagged" {
+  var survey = Survey.new([0, 1, 2, 3])
+  expect survey.play("mark 0 mark leave rejoin mark") fails :wrong_mark_count(3)
 }

@@ -13,25 +13,35 @@ pub type Marks = List<u32>
       every near in 0..far { it[near] < it[far] }
     }
 
-// What was read from one mark until the next, in the order it was read.
-pub data Span { readings: List<Reading> }
+// The ground from one mark to the next. If the walker was off the line for any of it, nothing says
+// where its other readings were taken, so all of it is skipped.
+pub type Span = walked(List<Reading>) | skipped
 
 // Each press of the mark button opens a span, so the last span lies beyond the end of the line.
-pub type Pass { pub readonly spans: List<Span> = [] }
+pub type Pass { pub readonly spans: List<Span> = [], pub readonly is_off_line: Bool = false }
 
 pub fn Pass.new() -> Pass { Pass {} }
 
 pub fn Pass.add_reading(edit self, reading: Reading) {
-  if edit @spans.last() is some(span) { span.readings.push(reading) }
+  if edit @spans.last() is some(:walked(readings)) { readings.push(reading) }
 }
 
-pub fn Pass.press_mark(edit self) { @spans.push(Span { readings: [] }) }
+pub fn Pass.press_mark(edit self) {
+  @spans.push(if @is_off_line { :skipped } else { :walked([]) })
+}
+
+pub fn Pass.leave_line(edit self) {
+  @is_off_line = true
+  if edit @spans.last() is some(span) { span = :skipped }
+}
+
+pub fn Pass.rejoin_line(edit self) { @is_off_line = false }
 
 pub fn Pass.mark_count(self) -> Size { @spans.size }
 
-// Returns the first span between two marks that has nothing to put on the map.
+// Returns the first span between two marks that was walked with no readings.
 pub fn Pass.find_empty_span(self) -> Size? {
-  @spans.first_items(max(@spans.size - 1, 0)).find_where(span => span.readings.is_empty())
+  @spans.first_items(max(@spans.size - 1, 0)).find_where(span => span is :walked([]))
 }
 
 // Returns a value for each cell from the first mark to the last, whichever way the line was walked.
@@ -43,10 +53,21 @@ pub fn Pass.lay_out(self, marks: Marks, direction: Direction) -> List<Reading?> 
     cell_count = marks[end] - marks[end - 1]
     span = @spans[if direction is :outward { end - 1 } else { marks.size - 1 - end }]
     for cell in 0..Int(cell_count) {
-      walked = if direction is :outward { cell } else { cell_count - 1 - cell }
-      cells.push(pace.cell_value(span.readings, cell_count, walked))
+      cells.push(
+        span.cell(cell_count, if direction is :outward { cell } else { cell_count - 1 - cell })
+      )
     }
   }
 
   cells
+}
+
+// `cell` counts from the end of the span that the walker reached first.
+fn Span.cell(self, cell_count: u32, cell: Int) -> Reading? {
+  require self is not :walked([]), 0 <= cell < cell_count
+
+  match self {
+    :walked(readings) => pace.cell_value(readings, cell_count, cell)
+    :skipped => none
+  }
 }

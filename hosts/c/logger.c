@@ -63,6 +63,10 @@ static bool push(gridder_Survey *survey, const char *text) {
     gridder_Survey_add_reading(survey, (int32_t)number);
   } else if (strcmp(text, "mark") == 0) {
     gridder_Survey_press_mark(survey);
+  } else if (strcmp(text, "leave") == 0) {
+    gridder_Survey_leave_line(survey);
+  } else if (strcmp(text, "rejoin") == 0) {
+    gridder_Survey_rejoin_line(survey);
   } else if (strcmp(text, "end") == 0) {
     end_pass(survey);
   } else {

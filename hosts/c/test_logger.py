@@ -40,6 +40,10 @@ class LoggerTest(unittest.TestCase):
         )
         self.assertEqual(done.returncode, 0)
 
+    def test_skipped_ground_is_an_empty_field(self):
+        done = run("0 1 3 4", "mark 0 mark 50 leave 99 rejoin 50 mark 2 mark end")
+        self.assertEqual(done.stdout, "0,0,,,2\n")
+
     def test_a_row_arrives_while_the_port_is_still_open(self):
         pipes = dict(stdin=subprocess.PIPE, stdout=subprocess.PIPE, stderr=subprocess.DEVNULL)
         with subprocess.Popen([LOGGER, "0", "2"], text=True, **pipes) as logger:
