@@ -27,3 +27,4 @@
 - Readings before a pass's first mark and after its last are ignored.
 - A detour blanks every span between marks that it touches, since the walker's place is only known at
   a mark. It ends with the pass, if the walker hasn't rejoined the line by then.
+- Of two middle cells, the baseline is the lower. A cell's mean is rounded with halves going up.

@@ -4,6 +4,7 @@ pub module
 
 must only panic explicitly
 
+import ./drift
 import ./pace
 import ./pass { Marks, Pass }
 
@@ -18,6 +19,9 @@ pub data Row {
 
   // These run from the first mark to the last in every row. A blank cell is none.
   cells: List<Int?>,
+
+  // What was subtracted from each cell. It's none if the whole pass was skipped.
+  baseline: Reading?,
 }
 
 // Why a pass has to be walked again.
@@ -75,8 +79,9 @@ export fn Survey.end_pass(edit self) -> Row fails Repeat {
   if walked.mark_count() != @marks.size { fail :wrong_mark_count(walked.mark_count()) }
   if walked.find_empty_span() is some(span) { fail :no_readings_after_mark(span + 1) }
 
-  cells = walked.lay_out(@marks, @direction()).map(cell => cell.map(value => Int(value)))
-  row = Row { line: @line, cells }
+  raw = walked.lay_out(@marks, @direction())
+  baseline = drift.baseline(raw)
+  row = Row { line: @line, cells: drift.subtract(raw, baseline), baseline }
   @line += 1
   row
 }

@@ -112,3 +112,25 @@ test "a mark that is missed on a detour is flagged" {
   var survey = Survey.new([0, 1, 2, 3])
   expect survey.play("mark 0 mark leave rejoin mark") fails :wrong_mark_count(3)
 }
+
+test "drift from one pass to the next doesn't show" {
+  var survey = Survey.new([0, 4])
+  first = survey.walk([[500, 498, 530, 501]])
+  second = survey.walk([[-19, 10, -22, -20]])
+  expect first.baseline == 500 and second.baseline == -20
+  expect first.cells == [0, -2, 30, 1] and second.cells == first.cells
+}
+
+test "neither a detour nor a long pause affects the baseline" {
+  var survey = Survey.new([0, 2, 3, 9])
+  row = survey.play("mark 10 11 mark 70 70 70 70 70 mark leave 900 900 900 900 mark")
+  expect row.baseline == 11 and row.cells[..3] == [-1, 0, 59]
+}
+
+test "any pass gives the same row at any level" (first: List<i16>, second: List<i16>, level: i16) {
+  if first.is_empty() or second.is_empty() { return }
+
+  var steady = Survey.new([0, 3, 7]), drifted = Survey.new([0, 3, 7])
+  expect steady.walk([first, second].map(span => span.map(value => Reading(value)))).cells
+    == drifted.walk([first, second].map(span => span.map(value => Reading(value) + level))).cells
+}
