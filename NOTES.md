@@ -28,3 +28,5 @@
 - A detour blanks every span between marks that it touches, since the walker's place is only known at
   a mark. It ends with the pass, if the walker hasn't rejoined the line by then.
 - Of two middle cells, the baseline is the lower. A cell's mean is rounded with halves going up.
+- Lag is in whole cells. It's only reported if the two lines share at least 16 cells, match there far
+  better than noise would, and match clearly worse at some other offset.

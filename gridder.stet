@@ -5,6 +5,7 @@ pub module
 must only panic explicitly
 
 import ./drift
+import ./lag
 import ./pace
 import ./pass { Marks, Pass }
 
@@ -22,6 +23,10 @@ pub data Row {
 
   // What was subtracted from each cell. It's none if the whole pass was skipped.
   baseline: Reading?,
+
+  // How many cells later in its walk this pass met the anomalies of the line before. It's none if
+  // the two lines share no clear anomaly within `max_lag`.
+  lag: Int?,
 }
 
 // Why a pass has to be walked again.
@@ -33,18 +38,27 @@ pub type Repeat =
   | no_readings_after_mark(Int)
 
 // One field, walked a line at a time.
-pub type Survey { marks: Marks, line: Size = 0, pass: Pass }
+pub type Survey {
+  marks: Marks,
+  max_lag: u32,
+  line: Size = 0,
+  pass: Pass,
+
+  // The cells of the line before.
+  previous: List<Int?>? = none,
+}
 
 // Begins a survey. `marks` gives each mark's distance from the start of line 0, in cells, and is
 // the same for every line. So it rises from 0, and ends with the number of cells in a row.
-export fn Survey.new(marks: [u32]) -> Survey fails BadMarks {
+// `max_lag` is the largest lag to look for between neighboring passes, in cells.
+export fn Survey.new(marks: [u32], max_lag: u32) -> Survey fails BadMarks {
   if marks.size < 2 { fail :fewer_than_two }
   if marks[0] != 0 { fail :first_not_zero }
   for index in 1..marks.size {
     if marks[index] <= marks[index - 1] { fail :not_rising }
   }
 
-  Survey { marks: copy marks, pass: Pass.new() }
+  Survey { marks: copy marks, max_lag, pass: Pass.new() }
 }
 
 // Returns the line that is being walked, or is to be walked next.
@@ -81,7 +95,14 @@ export fn Survey.end_pass(edit self) -> Row fails Repeat {
 
   raw = walked.lay_out(@marks, @direction())
   baseline = drift.baseline(raw)
-  row = Row { line: @line, cells: drift.subtract(raw, baseline), baseline }
+  cells = drift.subtract(raw, baseline)
+  row = Row { line: @line, cells, baseline, lag: @measure_lag(cells) }
+  @previous = cells
   @line += 1
   row
+}
+
+fn Survey.measure_lag(self, cells: [Int?]) -> Int? {
+  offset = try lag.find_offset(try @previous, cells, @max_lag)
+  if @direction() is :outward { offset } else { -offset }
 }

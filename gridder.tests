@@ -24,21 +24,21 @@ fn Survey.play(edit self, events: Str) -> Row {
 }
 
 test "marks have to rise from zero" {
-  expect Survey.new([]) fails :fewer_than_two
-  expect Survey.new([0]) fails :fewer_than_two
-  expect Survey.new([1, 2]) fails :first_not_zero
-  expect Survey.new([0, 2, 2]) fails :not_rising
-  expect Survey.new([0, 3, 2]) fails :not_rising
+  expect Survey.new([], 0) fails :fewer_than_two
+  expect Survey.new([0], 0) fails :fewer_than_two
+  expect Survey.new([1, 2], 0) fails :first_not_zero
+  expect Survey.new([0, 2, 2], 0) fails :not_rising
+  expect Survey.new([0, 3, 2], 0) fails :not_rising
 }
 
 test "each span fills its own cells, whatever the pace" {
-  var survey = Survey.new([0, 2, 4, 5])
+  var survey = Survey.new([0, 2, 4, 5], 0)
   row = survey.walk([[-9, -7, -3, -1], [0], [5, 6, 7]])
   expect row.line == 0 and row.cells == [-8, -2, 0, 0, 6]
 }
 
 test "every other pass is reversed, and meets uneven marks from the far end" {
-  var survey = Survey.new([0, 3, 5])
+  var survey = Survey.new([0, 3, 5], 0)
   for line in 0..4 {
     expect survey.current_line() == line
     expect survey.direction() == if line is 0 | 2 { :outward } else { :homeward }
@@ -54,12 +54,12 @@ test "every other pass is reversed, and meets uneven marks from the far end" {
 }
 
 test "readings from before the first mark and after the last are ignored" {
-  var survey = Survey.new([0, 2])
+  var survey = Survey.new([0, 2], 0)
   expect survey.play("999 mark 0 1 mark 999").cells == [0, 1]
 }
 
 test "a pass with the wrong number of marks is flagged, and its repeat takes its place" {
-  var survey = Survey.new([0, 1, 2])
+  var survey = Survey.new([0, 1, 2], 0)
   _ = survey.walk([[0], [1]])
 
   expect survey.end_pass() fails :wrong_mark_count(0)
@@ -72,14 +72,14 @@ test "a pass with the wrong number of marks is flagged, and its repeat takes its
 }
 
 test "a double press is flagged even if a missed one makes the count right" {
-  var survey = Survey.new([0, 1, 2])
+  var survey = Survey.new([0, 1, 2], 0)
   expect survey.walk([[], [1, 2]]) fails :no_readings_after_mark(1)
   expect survey.walk([[1, 2], []]) fails :no_readings_after_mark(2)
   expect survey.current_line() == 0
 }
 
 test "a detour blanks the whole of its span, whichever way it was walked" {
-  var survey = Survey.new([0, 1, 3, 4, 5])
+  var survey = Survey.new([0, 1, 3, 4, 5], 0)
   expect survey.play("mark -1 mark 9 leave 9 rejoin 9 mark 0 mark 1 mark").cells
     == [-1, none, none, 0, 1]
   expect survey.play("mark 1 mark 0 mark 9 leave 9 rejoin 9 mark -1 mark").cells
@@ -87,34 +87,34 @@ test "a detour blanks the whole of its span, whichever way it was walked" {
 }
 
 test "a detour can pass several marks, with or without readings" {
-  var survey = Survey.new([0, 1, 2, 3, 4])
+  var survey = Survey.new([0, 1, 2, 3, 4], 0)
   expect survey.play("mark leave mark mark 9 rejoin mark 0 mark").cells == [none, none, none, 0]
 }
 
 test "a pass can begin or end off the line, and the next one begins on it" {
-  var survey = Survey.new([0, 1, 2])
+  var survey = Survey.new([0, 1, 2], 0)
   expect survey.play("leave mark 9 rejoin mark 0 mark").cells == [none, 0]
   expect survey.play("mark 0 mark leave 9 mark").cells == [none, 0]
   expect survey.play("mark 0 mark 1 mark").cells == [0, 1]
 }
 
 test "a line that is blocked from end to end is a blank row" {
-  var survey = Survey.new([0, 1, 2])
+  var survey = Survey.new([0, 1, 2], 0)
   expect survey.play("leave mark mark mark").cells == [none, none]
 }
 
 test "a detour outside the marks blanks nothing" {
-  var survey = Survey.new([0, 2])
+  var survey = Survey.new([0, 2], 0)
   expect survey.play("leave 9 rejoin mark 0 1 mark leave").cells == [0, 1]
 }
 
 test "a mark that is missed on a detour is flagged" {
-  var survey = Survey.new([0, 1, 2, 3])
+  var survey = Survey.new([0, 1, 2, 3], 0)
   expect survey.play("mark 0 mark leave rejoin mark") fails :wrong_mark_count(3)
 }
 
 test "drift from one pass to the next doesn't show" {
-  var survey = Survey.new([0, 4])
+  var survey = Survey.new([0, 4], 0)
   first = survey.walk([[500, 498, 530, 501]])
   second = survey.walk([[-19, 10, -22, -20]])
   expect first.baseline == 500 and second.baseline == -20
@@ -122,7 +122,7 @@ test "drift from one pass to the next doesn't show" {
 }
 
 test "neither a detour nor a long pause affects the baseline" {
-  var survey = Survey.new([0, 2, 3, 9])
+  var survey = Survey.new([0, 2, 3, 9], 0)
   row = survey.play("mark 10 11 mark 70 70 70 70 70 mark leave 900 900 900 900 mark")
   expect row.baseline == 11 and row.cells[..3] == [-1, 0, 59]
 }
@@ -130,7 +130,25 @@ test "neither a detour nor a long pause affects the baseline" {
 test "any pass gives the same row at any level" (first: List<i16>, second: List<i16>, level: i16) {
   if first.is_empty() or second.is_empty() { return }
 
-  var steady = Survey.new([0, 3, 7]), drifted = Survey.new([0, 3, 7])
+  var steady = Survey.new([0, 3, 7], 0), drifted = Survey.new([0, 3, 7], 0)
   expect steady.walk([first, second].map(span => span.map(value => Reading(value)))).cells
     == drifted.walk([first, second].map(span => span.map(value => Reading(value) + level))).cells
+}
+
+// Walks a line of 60 cells across a ditch, with a sensor that answers `delay` cells late.
+fn Survey.cross_ditch(edit self, center: Int, delay: Int) -> Row {
+  is_outward = @direction() is :outward
+  readings = List.filled_by(60, step => {
+    at = if is_outward { step - delay } else { 59 - step + delay }
+    Reading(max(0, 90 - 30 * (at - center).abs()))
+  })
+
+  @walk([readings])
+}
+
+test "a late sensor lags by twice its delay, in both directions" {
+  delay = each(-2..=2)
+  var survey = Survey.new([0, 60], 4)
+  expect survey.cross_ditch(30, delay).lag is none
+  for _ in 0..3 { expect survey.cross_ditch(30, delay).lag == 2 * delay }
 }

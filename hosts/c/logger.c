@@ -37,6 +37,13 @@ static void write_row(const gridder_Row *row) {
   }
 }
 
+static void describe_row(const gridder_Row *row) {
+  fprintf(stderr, "Saved line %" PRId64, row->line);
+  if (row->baseline.is_some) fprintf(stderr, ", baseline %" PRId32, row->baseline.value);
+  if (row->lag.is_some) fprintf(stderr, ", lag %" PRId64, row->lag.value);
+  fprintf(stderr, ".\n");
+}
+
 static void ask_for_repeat(gridder_Repeat why) {
   if (why.kind == gridder_Repeat_wrong_mark_count) {
     fprintf(stderr, "REPEAT: wrong number of marks (%" PRId64 ").\n", why.wrong_mark_count);
@@ -49,6 +56,7 @@ static void end_pass(gridder_Survey *survey) {
   gridder_RowOrRepeat outcome = gridder_Survey_end_pass(survey);
   if (outcome.kind == gridder_RowOrRepeat_ok) {
     write_row(&outcome.ok);
+    describe_row(&outcome.ok);
     gridder_drop_Row(&outcome.ok);
   } else {
     ask_for_repeat(outcome.failed);
@@ -102,8 +110,8 @@ static bool log_survey(gridder_Survey *survey) {
 }
 
 static _Noreturn void exit_with_usage(void) {
-  fprintf(stderr, "Usage: logger MARK...\n"
-                  "Give two or more marks, as distances in cells that rise from 0.\n");
+  fprintf(stderr, "Usage: logger MAX_LAG MARK...\n"
+                  "Both are in cells. Give two or more marks, which rise from 0.\n");
   exit(2);
 }
 
@@ -114,12 +122,13 @@ static uint32_t parse_cells(const char *argument) {
 }
 
 int main(int argc, char **argv) {
-  if (argc < 2) exit_with_usage();
-  size_t mark_count = (size_t)argc - 1;
+  if (argc < 3) exit_with_usage();
+  uint32_t max_lag = parse_cells(argv[1]);
+  size_t mark_count = (size_t)argc - 2;
   uint32_t marks[mark_count];
-  for (size_t i = 0; i < mark_count; i++) marks[i] = parse_cells(argv[i + 1]);
+  for (size_t i = 0; i < mark_count; i++) marks[i] = parse_cells(argv[i + 2]);
 
-  gridder_SurveyOrBadMarks made = gridder_Survey_new((gridder_U32Slice){marks, mark_count});
+  gridder_SurveyOrBadMarks made = gridder_Survey_new((gridder_U32Slice){marks, mark_count}, max_lag);
   if (made.kind == gridder_SurveyOrBadMarks_failed) exit_with_usage();
 
   bool is_complete = log_survey(&made.ok);

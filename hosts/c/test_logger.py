@@ -19,7 +19,7 @@ def run(arguments, events, stdout=subprocess.PIPE):
 class LoggerTest(unittest.TestCase):
     def test_rows_run_one_way_and_bad_passes_are_repeated(self):
         done = run(
-            "0 2 3",
+            "0 0 2 3",
             """mark -5 -3 0 0 mark 7 mark end
                mark 7 0 -4 mark end
                mark 7 mark mark end
@@ -30,47 +30,49 @@ class LoggerTest(unittest.TestCase):
             done.stderr.splitlines(),
             [
                 "Walk line 0 outward.",
+                "Saved line 0, baseline 0.",
                 "Walk line 1 homeward.",
                 "REPEAT: wrong number of marks (2).",
                 "Walk line 1 homeward.",
                 "REPEAT: no readings after mark 2.",
                 "Walk line 1 homeward.",
+                "Saved line 1, baseline 0.",
                 "Walk line 2 outward.",
             ],
         )
         self.assertEqual(done.returncode, 0)
 
     def test_skipped_ground_is_an_empty_field(self):
-        done = run("0 1 3 4", "mark 0 mark 50 leave 99 rejoin 50 mark 2 mark end")
+        done = run("0 0 1 3 4", "mark 0 mark 50 leave 99 rejoin 50 mark 2 mark end")
         self.assertEqual(done.stdout, "0,0,,,2\n")
 
     def test_a_row_arrives_while_the_port_is_still_open(self):
         pipes = dict(stdin=subprocess.PIPE, stdout=subprocess.PIPE, stderr=subprocess.DEVNULL)
-        with subprocess.Popen([LOGGER, "0", "2"], text=True, **pipes) as logger:
+        with subprocess.Popen([LOGGER, "0", "0", "2"], text=True, **pipes) as logger:
             logger.stdin.write("mark\n0\n3\nmark\nend\n")
             logger.stdin.flush()
             self.assertTrue(select.select([logger.stdout], [], [], 30)[0])
             self.assertEqual(logger.stdout.readline(), "0,0,3\n")
 
     def test_garbled_input_is_reported_and_the_survey_goes_on(self):
-        done = run("0 2", "mark 0 1x 2147483648 3 mark end")
+        done = run("0 0 2", "mark 0 1x 2147483648 3 mark end")
         self.assertEqual((done.stdout, done.returncode), ("0,0,3\n", 1))
         self.assertIn("Ignored input line 3,", done.stderr)
         self.assertIn("Ignored input line 4,", done.stderr)
 
     def test_a_pass_that_is_never_ended_is_reported(self):
-        done = run("0 2", "mark 0 3 mark")
+        done = run("0 0 2", "mark 0 3 mark")
         self.assertEqual((done.stdout, done.returncode), ("", 1))
         self.assertIn("never ended", done.stderr)
 
     @unittest.skipUnless(os.path.exists("/dev/full"), "needs a device that is always full")
     def test_a_row_that_cannot_be_saved_stops_the_logger(self):
         with open("/dev/full", "w") as full:
-            done = run("0 2", "mark 0 3 mark end", stdout=full)
+            done = run("0 0 2", "mark 0 3 mark end", stdout=full)
         self.assertEqual(done.returncode, 1)
         self.assertNotIn("Walk line 1", done.stderr)
 
-    def test_bad_marks_are_refused(self):
-        for arguments in ["", "0", "1 2", "0 2 2", "0 -1", "0 x", "0 4294967297"]:
+    def test_bad_arguments_are_refused(self):
+        for arguments in ["", "0", "0 0", "0 1 2", "0 0 2 2", "0 0 -1", "x 0 1", "0 0 4294967297"]:
             with self.subTest(arguments):
                 self.assertEqual(run(arguments, "").returncode, 2)

@@ -1,0 +1,67 @@
+// Corrects for direction. A sensor that is carried ahead of the walker, or that answers late, puts
+// each anomaly off to one side going out and to the other coming home, so ditches look like zips.
+
+// How well two rows agree when one is slid along the other.
+data Fit { offset: Int, correlation: F64, overlap: F64 }
+
+// Rows of pure noise correlate by about 1 / sqrt(overlap). A fit has to be this many times that, so
+// one of fewer than 16 cells never counts.
+const min_significance = 4.0
+
+// On a steady slope every offset fits well. So the best has to beat the worst by this many times
+// what noise would do. On a noisy slope, chance alone puts about 6 between the best and the worst.
+const min_contrast = 10.0
+
+const rounding_error = 1e-9
+
+// Returns how many cells further along `row` its anomalies are than they are in `previous`, or none
+// if the rows don't show that, or it's over `max_offset` either way.
+pub fn find_offset(previous: [Int?], row: [Int?], max_offset: u32) -> Int? {
+  require previous.size == row.size
+  claim if result is some(offset) { offset.abs() <= max_offset }
+
+  // Looking one cell too far tells a fit at the limit from one that is still improving there.
+  reach = min(Int(max_offset) + 1, row.size)
+  var fits = List<Fit>()
+  for offset in -reach..=reach {
+    if fit_at(previous, row, offset) is some(fit) { fits.push(fit) }
+  }
+
+  best = try fits.max_by(fit => (fit.correlation, -F64(fit.offset).abs()))
+  worst = try fits.min_by(fit => fit.correlation)
+  if not -Int(max_offset) <= best.offset <= max_offset or not is_convincing(best, worst) {
+    return none
+  }
+
+  best.offset
+}
+
+fn is_convincing(best: Fit, worst: Fit) -> Bool {
+  noise = 1.0 / best.overlap.sqrt()
+  contrast = best.correlation - worst.correlation - rounding_error
+  best.correlation >= min_significance * noise
+    and contrast > min_contrast * noise * (1.0 - best.correlation)
+}
+
+// Returns Pearson's correlation over the cells that both rows have, or none if either is flat
+// there.
+fn fit_at(previous: [Int?], row: [Int?], offset: Int) -> Fit? {
+  require previous.size == row.size, -row.size <= offset <= row.size
+
+  var pairs = List<(F64, F64)>()
+  for at in max(0, -offset)..min(row.size, row.size - offset) {
+    if previous[at] is some(a) and row[at + offset] is some(b) { pairs.push((F64(a), F64(b))) }
+  }
+
+  if pairs.is_empty() { return none }
+
+  overlap = F64(pairs.size)
+  mean_a = pairs.sum(((a, _)) => a) / overlap
+  mean_b = pairs.sum(((_, b)) => b) / overlap
+  spread_a = pairs.sum(((a, _)) => (a - mean_a).powi(2))
+  spread_b = pairs.sum(((_, b)) => (b - mean_b).powi(2))
+  if spread_a == 0.0 or spread_b == 0.0 { return none }
+
+  shared = pairs.sum(((a, b)) => (a - mean_a) * (b - mean_b))
+  Fit { offset, correlation: shared / (spread_a * spread_b).sqrt(), overlap }
+}

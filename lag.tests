@@ -1,0 +1,55 @@
+import random
+
+fn row_of(value_at: fn(Int) -> Int) -> List<Int?> { List.filled_by(120, at => some(value_at(at))) }
+
+fn ditch_at(center: Int) -> List<Int?> { row_of(at => max(0, 100 - 25 * (at - center).abs())) }
+
+// Adds up to 15 either way to each cell.
+fn noisy(row: [Int?], edit rng: random.Rng) -> List<Int?> {
+  row.map(cell => try cell + rng.below(31) - 15)
+}
+
+test "a ditch gives its offset, up to the limit and no further" {
+  offset = each(-12..=12)
+  expect find_offset(ditch_at(50), ditch_at(50 + offset), 6)
+    == if offset.abs() <= 6 { some(offset) } else { none }
+}
+
+test "a ditch is found through noise, to within a cell" {
+  var rng = random.new(1)
+  for _ in 0..200 {
+    offset = find_offset(noisy(ditch_at(50), edit rng), noisy(ditch_at(47), edit rng), 8)
+    expect offset is some(-4..=-2)
+  }
+}
+
+test "flat, blank and short rows have no offset" {
+  expect find_offset(row_of(_ => 3), ditch_at(50), 6) is none
+  expect find_offset(ditch_at(50), List.filled_by(120, _ => none), 6) is none
+  expect find_offset(ditch_at(7)[..15], ditch_at(8)[..15], 6) is none
+}
+
+test "a steady slope has no offset" {
+  expect find_offset(row_of(at => 7 * at), row_of(at => 7 * at - 20), 6) is none
+}
+
+test "noise alone seldom gives an offset, on the flat or on a slope" {
+  slope = each(0, 5)
+  ground = row_of(at => slope * at)
+  var rng = random.new(2), found = 0
+  for _ in 0..500 {
+    if find_offset(noisy(ground, edit rng), noisy(ground, edit rng), 8) is not none { found += 1 }
+  }
+
+  expect found <= 5
+}
+
+test "blanks are left out of the comparison" {
+  var previous = ditch_at(50), row = ditch_at(52)
+  for at in 10..30 { (previous[at], row[at + 5]) = (none, none) }
+  expect find_offset(previous, row, 6) == 2
+}
+
+test "a limit wider than the row is harmless" {
+  expect find_offset(ditch_at(50), ditch_at(53), u32.max_value()) == 3
+}
