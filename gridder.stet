@@ -5,7 +5,7 @@ pub module
 must only panic explicitly
 
 import ./drift
-import ./lag
+import ./lag { Lags }
 import ./pace
 import ./pass { Marks, Pass }
 
@@ -27,6 +27,9 @@ pub data Row {
   // How many cells later in its walk this pass met the anomalies of the line before. It's none if
   // the two lines share no clear anomaly within `max_lag`.
   lag: Int?,
+
+  // How many cells toward the last mark the values were moved, to correct for lag.
+  shift: Int,
 }
 
 // Why a pass has to be walked again.
@@ -44,13 +47,16 @@ pub type Survey {
   line: Size = 0,
   pass: Pass,
 
-  // The cells of the line before.
+  lags: Lags = Lags {},
+
+  // The cells of the line before, as they were before any shift.
   previous: List<Int?>? = none,
 }
 
 // Begins a survey. `marks` gives each mark's distance from the start of line 0, in cells, and is
 // the same for every line. So it rises from 0, and ends with the number of cells in a row.
-// `max_lag` is the largest lag to look for between neighboring passes, in cells.
+// `max_lag` is the largest lag to look for between neighboring passes, and the furthest that a row
+// may be moved, in cells.
 export fn Survey.new(marks: [u32], max_lag: u32) -> Survey fails BadMarks {
   if marks.size < 2 { fail :fewer_than_two }
   if marks[0] != 0 { fail :first_not_zero }
@@ -96,7 +102,14 @@ export fn Survey.end_pass(edit self) -> Row fails Repeat {
   raw = walked.lay_out(@marks, @direction())
   baseline = drift.baseline(raw)
   cells = drift.subtract(raw, baseline)
-  row = Row { line: @line, cells, baseline, lag: @measure_lag(cells) }
+  measured = @measure_lag(cells)
+  if measured is not none {
+    if @direction() is :outward { @lags.outward = measured } else { @lags.homeward = measured }
+  }
+
+  // Outward rows are never moved, so a wrong estimate can't be passed on from row to row.
+  shift = if @direction() is :outward { 0 } else { @lags.correction() }
+  row = Row { line: @line, cells: lag.shifted(cells, shift), baseline, lag: measured, shift }
   @previous = cells
   @line += 1
   row

@@ -152,3 +152,35 @@ test "a late sensor lags by twice its delay, in both directions" {
   expect survey.cross_ditch(30, delay).lag is none
   for _ in 0..3 { expect survey.cross_ditch(30, delay).lag == 2 * delay }
 }
+
+fn Row.peak(self) -> Int? { @cells.find(90) }
+
+test "a late sensor's ditch comes out straight" {
+  delay = each(-2..=2)
+  var survey = Survey.new([0, 60], 4)
+  for _ in 0..6 { expect survey.cross_ditch(30, delay).peak() == 30 + delay }
+}
+
+test "a slanting ditch keeps its slant, once both directions have been measured" {
+  slant = each(-2..=2)
+  delay = each(0..=2)
+  var survey = Survey.new([0, 60], 6)
+  for line in 0..10 {
+    row = survey.cross_ditch(30 + slant * line, delay)
+    expect row.peak() == 30 + slant * (if line == 1 { 0 } else { line }) + delay
+  }
+}
+
+test "after quiet ground, a ditch's first row is corrected by the last lag that was seen" {
+  var survey = Survey.new([0, 60], 4)
+  for _ in 0..2 { _ = survey.cross_ditch(30, 1) }
+  for _ in 0..3 { expect survey.walk([[5]]).lag is none }
+
+  row = survey.cross_ditch(20, 1)
+  expect row.lag is none and row.shift == 2 and row.peak() == 21
+}
+
+test "with a max_lag of 0, nothing is moved" {
+  var survey = Survey.new([0, 60], 0)
+  for _ in 0..4 { expect survey.cross_ditch(30, 1).shift == 0 }
+}

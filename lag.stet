@@ -1,6 +1,26 @@
 // Corrects for direction. A sensor that is carried ahead of the walker, or that answers late, puts
 // each anomaly off to one side going out and to the other coming home, so ditches look like zips.
 
+// The latest lag that was measured in each direction.
+pub data Lags { outward: Int? = none, homeward: Int? = none }
+
+// Returns how far to move a homeward row. A ditch that crosses the lines at a slant adds to the lag
+// in one direction what it takes away in the other, so the mean is the walker's own lag. Moving
+// each row by just its own lag would bend that ditch until it was square to the lines.
+pub fn Lags.correction(self) -> Int {
+  match (@outward, @homeward) {
+    (some(outward), some(homeward)) => (outward + homeward) / 2
+    (some(only), none) | (none, some(only)) => only
+    (none, none) => 0
+  }
+}
+
+// Moves the values `shift` cells along the row. A blank cell stays blank, because the obstacle is
+// where the marks say it is, and a cell that no value reaches becomes blank.
+pub fn shifted(cells: [Int?], shift: Int) -> List<Int?> {
+  List.filled_by(cells.size, at => if cells[at] is none { none } else { try cells.get(at - shift) })
+}
+
 // How well two rows agree when one is slid along the other.
 data Fit { offset: Int, correlation: F64, overlap: F64 }
 

@@ -53,3 +53,19 @@ test "blanks are left out of the comparison" {
 test "a limit wider than the row is harmless" {
   expect find_offset(ditch_at(50), ditch_at(53), u32.max_value()) == 3
 }
+
+test shifted {
+  [1, 2, 3], 0           => [1, 2, 3]
+  [1, 2, 3], 1           => [none, 1, 2]
+  [1, 2, 3], -2          => [3, none, none]
+  [1, 2, 3], 3           => [none, none, none]
+  [1, 2, none, 4, 5], 1  => [none, 1, none, none, 4]
+  [1, 2, none, 4, 5], -1 => [2, none, none, 5, none]
+}
+
+test "the correction is the mean of the lags that are known" {
+  expect Lags {}.correction() == 0
+  expect Lags { outward: 3 }.correction() == 3 and Lags { homeward: -3 }.correction() == -3
+  expect Lags { outward: 6, homeward: -2 }.correction() == 2
+  expect Lags { outward: -1, homeward: -2 }.correction() == -1
+}

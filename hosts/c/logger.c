@@ -41,6 +41,7 @@ static void describe_row(const gridder_Row *row) {
   fprintf(stderr, "Saved line %" PRId64, row->line);
   if (row->baseline.is_some) fprintf(stderr, ", baseline %" PRId32, row->baseline.value);
   if (row->lag.is_some) fprintf(stderr, ", lag %" PRId64, row->lag.value);
+  if (row->shift != 0) fprintf(stderr, ", moved by %" PRId64, row->shift);
   fprintf(stderr, ".\n");
 }
 
