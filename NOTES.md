@@ -32,3 +32,5 @@
   better than noise would, and match clearly worse at some other offset.
 - A homeward row is moved by the mean of the latest lag in each direction, rounded toward 0, or by the
   one that is known. Until both are, a slanting ditch is taken for lag, so line 1 can be off by its slant.
+- Even lines are walked outward and odd ones homeward, also after `go_to_line`. Walking a line again
+  doesn't change the rows that other lines have already given.

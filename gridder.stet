@@ -15,7 +15,7 @@ pub type Direction = pass.Direction
 pub type BadMarks = fewer_than_two | first_not_zero | not_rising
 
 pub data Row {
-  // Lines are numbered from 0.
+  // Lines are numbered from 0. A row replaces any earlier one for the same line.
   line: Int,
 
   // These run from the first mark to the last in every row. A blank cell is none.
@@ -49,8 +49,8 @@ pub type Survey {
 
   lags: Lags = Lags {},
 
-  // The cells of the line before, as they were before any shift.
-  previous: List<Int?>? = none,
+  // Each line's latest good pass, before any shift, to measure the next line's lag against.
+  unshifted: Map<Int, List<Int?>> = Map(),
 }
 
 // Begins a survey. `marks` gives each mark's distance from the start of line 0, in cells, and is
@@ -92,6 +92,13 @@ export fn Survey.leave_line(edit self) { @pass.leave_line() }
 // Call this when the walker is back on the line. Each pass begins on the line.
 export fn Survey.rejoin_line(edit self) { @pass.rejoin_line() }
 
+// Forgets the pass in progress, and makes `line` the next to be walked. Use it to walk a line again
+// because its row looks wrong, to put off a repeat, or to resume after the logger has restarted.
+export fn Survey.go_to_line(edit self, line: u32) {
+  @pass = Pass.new()
+  @line = line
+}
+
 // Returns the current line's row, and moves on to the next line. If it fails, the pass is
 // forgotten, and the same line has to be walked again in the same direction.
 export fn Survey.end_pass(edit self) -> Row fails Repeat {
@@ -110,12 +117,12 @@ export fn Survey.end_pass(edit self) -> Row fails Repeat {
   // Outward rows are never moved, so a wrong estimate can't be passed on from row to row.
   shift = if @direction() is :outward { 0 } else { @lags.correction() }
   row = Row { line: @line, cells: lag.shifted(cells, shift), baseline, lag: measured, shift }
-  @previous = cells
+  @unshifted[@line] = cells
   @line += 1
   row
 }
 
 fn Survey.measure_lag(self, cells: [Int?]) -> Int? {
-  offset = try lag.find_offset(try @previous, cells, @max_lag)
+  offset = try lag.find_offset(try @unshifted.get(@line - 1), cells, @max_lag)
   if @direction() is :outward { offset } else { -offset }
 }

@@ -184,3 +184,35 @@ test "with a max_lag of 0, nothing is moved" {
   var survey = Survey.new([0, 60], 0)
   for _ in 0..4 { expect survey.cross_ditch(30, 1).shift == 0 }
 }
+
+test "a flagged line can be left until later" {
+  var survey = Survey.new([0, 1, 2], 0)
+  expect survey.play("mark 0 mark") fails :wrong_mark_count(2)
+
+  survey.go_to_line(1)
+  expect survey.play("mark 5 mark 0 mark") is Row { line: 1, cells: [some(0), some(5)], .. }
+
+  survey.go_to_line(0)
+  expect survey.play("mark 0 mark 5 mark") is Row { line: 0, cells: [some(0), some(5)], .. }
+}
+
+test "going to a line forgets the pass in progress" {
+  var survey = Survey.new([0, 2], 0)
+  survey.press_mark()
+  survey.leave_line()
+  survey.go_to_line(0)
+  expect survey.marks_pressed() == 0 and survey.play("mark 0 1 mark").cells == [0, 1]
+}
+
+test "lag is measured against the neighboring line's latest row, and not the last one walked" {
+  var survey = Survey.new([0, 60], 6)
+  _ = survey.cross_ditch(30, 1)
+  expect survey.cross_ditch(30, 4).lag == 5
+
+  survey.go_to_line(1)
+  expect survey.cross_ditch(30, 1) is Row { lag: some(2), shift: 2, .. }
+  expect survey.cross_ditch(30, 1).lag == 2
+
+  survey.go_to_line(4)
+  expect survey.cross_ditch(30, 1).lag is none
+}

@@ -78,6 +78,9 @@ static bool push(gridder_Survey *survey, const char *text) {
     gridder_Survey_rejoin_line(survey);
   } else if (strcmp(text, "end") == 0) {
     end_pass(survey);
+  } else if (strncmp(text, "line ", 5) == 0 && parse_number(text + 5, 0, UINT32_MAX, &number)) {
+    gridder_Survey_go_to_line(survey, (uint32_t)number);
+    announce_line(survey);
   } else {
     return false;
   }

@@ -46,6 +46,11 @@ class LoggerTest(unittest.TestCase):
         done = run("0 0 1 3 4", "mark 0 mark 50 leave 99 rejoin 50 mark 2 mark end")
         self.assertEqual(done.stdout, "0,0,,,2\n")
 
+    def test_the_walker_can_choose_a_line(self):
+        done = run("0 0 2", "mark 9 line_7 mark 3 0 mark end")
+        self.assertEqual(done.stdout, "7,0,3\n")
+        self.assertIn("Walk line 7 homeward.", done.stderr)
+
     def test_a_row_arrives_while_the_port_is_still_open(self):
         pipes = dict(stdin=subprocess.PIPE, stdout=subprocess.PIPE, stderr=subprocess.DEVNULL)
         with subprocess.Popen([LOGGER, "0", "0", "2"], text=True, **pipes) as logger:
