@@ -1,9 +1,12 @@
 """Runs the built logger, whose path is in LOGGER."""
 
+import math
 import os
 import select
 import subprocess
 import unittest
+
+import simulated_field as field
 
 LOGGER = os.environ["LOGGER"]
 
@@ -81,3 +84,41 @@ class LoggerTest(unittest.TestCase):
         for arguments in ["", "0", "0 0", "0 1 2", "0 0 2 2", "0 0 -1", "x 0 1", "0 0 4294967297"]:
             with self.subTest(arguments):
                 self.assertEqual(run(arguments, "").returncode, 2)
+
+
+class FieldTest(unittest.TestCase):
+    def survey(self, max_lag, seed):
+        done = run(f"{max_lag} 0 40 80 120", " ".join(map(str, field.log(seed))))
+        self.assertEqual((done.returncode, done.stderr.count("REPEAT")), (0, 1))
+        rows = [row.split(",") for row in done.stdout.splitlines()]
+        self.assertEqual([int(row[0]) for row in rows], list(range(field.LINES)))
+        return [row[1:] for row in rows]
+
+    def error(self, rows):
+        """The map's root mean square error. It's placed as the outward passes saw the ground."""
+        squares = [
+            (int(cell) - field.anomaly(line, at + 0.5 - field.SENSOR_DELAY)) ** 2
+            for line, row in enumerate(rows)
+            for at, cell in enumerate(row)
+            if cell
+        ]
+        return math.sqrt(sum(squares) / len(squares))
+
+    def test_the_map_is_the_field(self):
+        for seed in range(10):
+            with self.subTest(seed):
+                rows = self.survey(12, seed)
+                for line, row in enumerate(rows):
+                    self.assertEqual(len(row), 120)
+                    pond = [field.is_pond(line, at) for at in range(120)]
+                    self.assertEqual([cell == "" for cell in row[5:]], pond[5:])
+                self.assertLess(self.error(rows), self.error(self.survey(0, seed)) / 2)
+
+    def test_a_huge_field(self):
+        """A million readings, on 200 lines of 2,000 cells."""
+        readings = [str(max(0, 90 - abs(step % 500 - 240))) for step in range(5000)]
+        there_and_back = ["mark", *readings, "mark", "end"] * 2
+        done = run("20 0 2000", " ".join(there_and_back * 100))
+        rows = done.stdout.splitlines()
+        self.assertEqual([row.count(",") for row in rows], [2000] * 200)
+        self.assertEqual(done.stderr.count("lag -8"), 199)
