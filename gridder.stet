@@ -52,6 +52,9 @@ pub type Survey {
   // Each line's latest good pass, before any shift, to measure the next line's lag against.
   unshifted: Map<Int, List<Int?>> = Map(),
 }
+  claim every _, cells in @unshifted { cells.size == @width() }
+
+spec fn Survey.width(self) -> Int { @marks[@marks.size - 1] }
 
 // Begins a survey. `marks` gives each mark's distance from the start of line 0, in cells, and is
 // the same for every line. So it rises from 0, and ends with the number of cells in a row.
@@ -122,7 +125,9 @@ export fn Survey.end_pass(edit self) -> Row fails Repeat {
   row
 }
 
-fn Survey.measure_lag(self, cells: [Int?]) -> Int? {
+fn Survey.measure_lag(self, cells: [Int?]) -> lag.Offset? {
+  proved require cells.size == @width()
+
   offset = try lag.find_offset(try @unshifted.get(@line - 1), cells, @max_lag)
   if @direction() is :outward { offset } else { -offset }
 }

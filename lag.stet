@@ -1,13 +1,16 @@
 // Corrects for direction. A sensor that is carried ahead of the walker, or that answers late, puts
 // each anomaly off to one side going out and to the other coming home, so ditches look like zips.
 
+// A distance along a row, in cells. No row is longer than this.
+pub type Offset = Int where -Int(u32.max_value()) <= it <= u32.max_value()
+
 // The latest lag that was measured in each direction.
-pub data Lags { outward: Int? = none, homeward: Int? = none }
+pub data Lags { outward: Offset? = none, homeward: Offset? = none }
 
 // Returns how far to move a homeward row. A ditch that crosses the lines at a slant adds to the lag
 // in one direction what it takes away in the other, so the mean is the walker's own lag. Moving
 // each row by just its own lag would bend that ditch until it was square to the lines.
-pub fn Lags.correction(self) -> Int {
+pub fn Lags.correction(self) -> Offset {
   match (@outward, @homeward) {
     (some(outward), some(homeward)) => (outward + homeward) / 2
     (some(only), none) | (none, some(only)) => only
@@ -17,7 +20,7 @@ pub fn Lags.correction(self) -> Int {
 
 // Moves the values `shift` cells along the row. A blank cell stays blank, because the obstacle is
 // where the marks say it is, and a cell that no value reaches becomes blank.
-pub fn shifted(cells: [Int?], shift: Int) -> List<Int?> {
+pub fn shifted(cells: [Int?], shift: Offset) -> List<Int?> {
   List.filled_by(cells.size, at => if cells[at] is none { none } else { try cells.get(at - shift) })
 }
 
@@ -36,7 +39,7 @@ const rounding_error = 1e-9
 
 // Returns how many cells further along `row` its anomalies are than they are in `previous`, or none
 // if the rows don't show that, or it's over `max_offset` either way.
-pub fn find_offset(previous: [Int?], row: [Int?], max_offset: u32) -> Int? {
+pub fn find_offset(previous: [Int?], row: [Int?], max_offset: u32) -> Offset? {
   require previous.size == row.size
   claim if result is some(offset) { offset.abs() <= max_offset }
 

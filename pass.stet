@@ -19,6 +19,15 @@ pub type Span = walked(List<Reading>) | skipped
 
 // Each press of the mark button opens a span, so the last span lies beyond the end of the line.
 pub type Pass { pub readonly spans: List<Span> = [], pub readonly is_off_line: Bool = false }
+  // Nothing is recorded on a detour.
+  claim if @is_off_line and @spans.size > 0 { @spans[@spans.size - 1] is :skipped }
+
+  // A span that was skipped stays skipped, and one that has ended never changes.
+  claim every method {
+    @spans.size >= old @spans.size and every index, span in old @spans {
+      if span is :skipped or index < old @spans.size - 1 { @spans[index] == span }
+    }
+  }
 
 pub fn Pass.new() -> Pass { Pass {} }
 
@@ -47,9 +56,22 @@ pub fn Pass.find_empty_span(self) -> Size? {
 // Returns a value for each cell from the first mark to the last, whichever way the line was walked.
 pub fn Pass.lay_out(self, marks: Marks, direction: Direction) -> List<Reading?> {
   require marks.size == @mark_count(), @find_empty_span() is none
+  claim result.size == marks[marks.size - 1]
+  claim every end in 1..marks.size {
+    every at in Int(marks[end - 1])..Int(marks[end]) {
+      result[at] == @value_at(marks, direction, end, at)
+    }
+  }
 
   var cells = List<Reading?>()
   for end in 1..marks.size {
+    invariant cells.size == marks[end - 1]
+    invariant every done in 1..end {
+      every at in Int(marks[done - 1])..Int(marks[done]) {
+        cells[at] == @value_at(marks, direction, done, at)
+      }
+    }
+
     cell_count = marks[end] - marks[end - 1]
     span = @spans[if direction is :outward { end - 1 } else { marks.size - 1 - end }]
     for cell in 0..Int(cell_count) {
@@ -60,6 +82,25 @@ pub fn Pass.lay_out(self, marks: Marks, direction: Direction) -> List<Reading?> 
   }
 
   cells
+}
+
+// The span in which the walker crossed the ground between marks `end - 1` and `end`.
+pub spec fn Pass.span_ending_at(self, direction: Direction, end: Int) -> Span {
+  match direction {
+    :outward => @spans[end - 1]
+    :homeward => @spans[@spans.size - 1 - end]
+  }
+}
+
+// What the walker read at the cell `at`, which lies between marks `end - 1` and `end`.
+pub spec fn Pass.value_at(self, marks: Marks, direction: Direction, end: Int, at: Int) -> Reading? {
+  :walked(readings) = @span_ending_at(direction, end) else return none
+  cells_behind = match direction {
+    :outward => at - marks[end - 1]
+    :homeward => marks[end] - 1 - at
+  }
+
+  pace.cell_value(readings, marks[end] - marks[end - 1], cells_behind)
 }
 
 // `cell` counts from the end of the span that the walker reached first.
