@@ -5,11 +5,31 @@ import ./pace { Reading }
 // Returns the median of the cells that aren't blank, or the lower of the middle two. A mean would
 // let one horseshoe darken the rest of its row.
 pub fn baseline(cells: [Reading?]) -> Reading? {
+  claim (result is none) == cells.all(cell => cell is none)
+  claim if result is some(level) {
+    values = cells.filter_map(cell => cell)
+    2 * values.count(value => value < level)
+      < values.size
+      <= 2 * values.count(value => value <= level)
+  }
+
   var values = cells.filter_map(cell => cell)
   if values.is_empty() { return none }
 
   values.sort()
-  values[(values.size - 1) / 2]
+  middle = (values.size - 1) / 2
+  proof rank_in_sorted(values, middle)
+  values[middle]
+}
+
+proof fn rank_in_sorted(values: [Reading], at: Int) {
+  require values.is_sorted(), 0 <= at < values.size
+  claim values.count(value => value < values[at]) <= at < values.count(value => value <= values[at])
+
+  count_join(values[..at], values[at..], value => value < values[at])
+  count_range(values[at..], value => value < values[at])
+  count_join(values[..at + 1], values[at + 1..], value => value <= values[at])
+  prove values[..at + 1].count(value => value <= values[at]) == at + 1
 }
 
 pub fn subtract(cells: [Reading?], level: Reading?) -> List<Int?> {

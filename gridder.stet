@@ -53,6 +53,14 @@ pub type Survey {
   unshifted: Map<Int, List<Int?>> = Map(),
 }
   claim every _, cells in @unshifted { cells.size == @width() }
+  claim if @lags.outward is some(cells) { cells.abs() <= @max_lag }
+  claim if @lags.homeward is some(cells) { cells.abs() <= @max_lag }
+  claim every method { @marks == old @marks and @max_lag == old @max_lag }
+
+  // Until a pass ends, nothing that the walker does in it affects the rest of the survey.
+  claim every method except [end_pass, go_to_line] {
+    identical(self, Survey { ..old self, pass: @pass })
+  }
 
 spec fn Survey.width(self) -> Int { @marks[@marks.size - 1] }
 
@@ -61,6 +69,14 @@ spec fn Survey.width(self) -> Int { @marks[@marks.size - 1] }
 // `max_lag` is the largest lag to look for between neighboring passes, and the furthest that a row
 // may be moved, in cells.
 export fn Survey.new(marks: [u32], max_lag: u32) -> Survey fails BadMarks {
+  claim succeeds
+    == (marks.size >= 2
+      and marks[0] == 0
+      and every end in 1..marks.size { marks[end - 1] < marks[end] })
+  claim if succeeds {
+    result.marks == marks and result.max_lag == max_lag and result.line == 0
+  }
+
   if marks.size < 2 { fail :fewer_than_two }
   if marks[0] != 0 { fail :first_not_zero }
   for index in 1..marks.size {
@@ -105,6 +121,45 @@ export fn Survey.go_to_line(edit self, line: u32) {
 // Returns the current line's row, and moves on to the next line. If it fails, the pass is
 // forgotten, and the same line has to be walked again in the same direction.
 export fn Survey.end_pass(edit self) -> Row fails Repeat {
+  spec spans = old @pass.spans
+  spec way = if old @line % 2 == 0 { Direction.outward } else { Direction.homeward }
+  spec ground = (old @pass).lay_out(old @marks, way)
+
+  // A bad pass is flagged and leaves no trace. Any other gives the row for its line.
+  claim if spans.size != @marks.size { fails :wrong_mark_count(_) }
+  claim fails
+    == (spans.size != @marks.size or any span in spans[..spans.size - 1] { span is :walked([]) })
+  claim if fails { identical(self, Survey { ..old self, pass: @pass }) }
+  claim @pass.spans.is_empty() and not @pass.is_off_line
+  claim if succeeds { result.line == old @line and @line == old @line + 1 }
+  claim if succeeds { result.cells.size == @width() }
+
+  // Ground that was skipped stays blank, however the row is moved.
+  claim if succeeds {
+    every end in 1..@marks.size {
+      if (old @pass).span_ending_at(way, end) is :skipped {
+        every at in Int(@marks[end - 1])..Int(@marks[end]) { result.cells[at] is none }
+      }
+    }
+  }
+
+  // Each cell is what was read `shift` cells away, less the baseline, if both places were walked.
+  claim if succeeds { result.baseline == drift.baseline(ground) }
+  claim if succeeds {
+    every at in 0..@width() {
+      from = at - result.shift
+      if ground[at] is not none and 0 <= from < @width() and ground[from] is some(value) {
+        result.baseline is some(level) and result.cells[at] is some(cell) and cell == value - level
+      } else {
+        result.cells[at] is none
+      }
+    }
+  }
+
+  claim if succeeds {
+    result.shift.abs() <= if way is :outward { 0 } else { @max_lag }
+  }
+
   walked = replace(edit @pass, Pass.new())
   if walked.mark_count() != @marks.size { fail :wrong_mark_count(walked.mark_count()) }
   if walked.find_empty_span() is some(span) { fail :no_readings_after_mark(span + 1) }

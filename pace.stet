@@ -9,9 +9,11 @@ pub type Reading = i32
 pub fn cell_value(readings: [Reading], cell_count: u32, cell: Int) -> Reading {
   require not readings.is_empty(), 0 <= cell < cell_count
 
-  // Spreading never makes an anomaly stronger than anything that was read.
-  spec lowest = readings.min() else 0
-  spec highest = readings.max() else 0
+  // Spreading never moves an anomaly, or makes it stronger than anything that was read there.
+  spec covering =
+    readings[cell * readings.size / cell_count..((cell + 1) * readings.size).ceil_div(cell_count)]
+  spec lowest = covering.min() else 0
+  spec highest = covering.max() else 0
   claim lowest <= result <= highest
 
   // These units make every reading and every cell a whole number long.
