@@ -62,6 +62,14 @@ pub type Survey {
     identical(self, Survey { ..old self, pass: @pass })
   }
 
+  // Only its own button counts a mark, or begins or ends a detour.
+  claim every method except [press_mark, end_pass, go_to_line] {
+    @marks_pressed() == old @marks_pressed()
+  }
+  claim every method except [leave_line, rejoin_line, end_pass, go_to_line] {
+    @pass.is_off_line == old @pass.is_off_line
+  }
+
 spec fn Survey.width(self) -> Int { @marks[@marks.size - 1] }
 
 // Begins a survey. `marks` gives each mark's distance from the start of line 0, in cells, and is
@@ -101,15 +109,27 @@ export fn Survey.marks_pressed(self) -> Int { @pass.mark_count() }
 export fn Survey.add_reading(edit self, reading: Reading) { @pass.add_reading(reading) }
 
 // Call this as the walker passes each mark, including those at both ends of the line.
-export fn Survey.press_mark(edit self) { @pass.press_mark() }
+export fn Survey.press_mark(edit self) {
+  claim @marks_pressed() == old @marks_pressed() + 1
+
+  @pass.press_mark()
+}
 
 // Call this when the walker steps off the line to go around an obstacle. Everything from the last
 // mark until the first one after `rejoin_line` stays blank. Marks on the way still have to be
 // pressed.
-export fn Survey.leave_line(edit self) { @pass.leave_line() }
+export fn Survey.leave_line(edit self) {
+  claim @pass.is_off_line
+
+  @pass.leave_line()
+}
 
 // Call this when the walker is back on the line. Each pass begins on the line.
-export fn Survey.rejoin_line(edit self) { @pass.rejoin_line() }
+export fn Survey.rejoin_line(edit self) {
+  claim not @pass.is_off_line
+
+  @pass.rejoin_line()
+}
 
 // Forgets the pass in progress, and makes `line` the next to be walked. Use it to walk a line again
 // because its row looks wrong, to put off a repeat, or to resume after the logger has restarted.
