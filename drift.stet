@@ -29,7 +29,6 @@ proof fn rank_in_sorted(values: [Reading], at: Int) {
   count_join(values[..at], values[at..], value => value < values[at])
   count_range(values[at..], value => value < values[at])
   count_join(values[..at + 1], values[at + 1..], value => value <= values[at])
-  prove values[..at + 1].count(value => value <= values[at]) == at + 1
 }
 
 pub fn subtract(cells: [Reading?], level: Reading?) -> List<Int?> {

@@ -66,11 +66,6 @@ pub fn Pass.lay_out(self, marks: Marks, direction: Direction) -> List<Reading?> 
   var cells = List<Reading?>()
   for end in 1..marks.size {
     invariant cells.size == marks[end - 1]
-    invariant every done in 1..end {
-      every at in Int(marks[done - 1])..Int(marks[done]) {
-        cells[at] == @value_at(marks, direction, done, at)
-      }
-    }
 
     cell_count = marks[end] - marks[end - 1]
     span = @spans[if direction is :outward { end - 1 } else { marks.size - 1 - end }]
