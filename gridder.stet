@@ -5,9 +5,10 @@ pub module
 must only panic explicitly
 
 import ./drift
+import ./events { has_no_readings_after, mark_count, was_off_line_after }
 import ./lag { Lags }
 import ./pace
-import ./pass { Marks, Pass }
+import ./pass { Marks, Pass, press_before }
 
 pub type Reading = pace.Reading
 pub type Direction = pass.Direction
@@ -85,6 +86,8 @@ export fn Survey.new(marks: [u32], max_lag: u32) -> Survey fails BadMarks {
     result.marks == marks and result.max_lag == max_lag and result.line == 0
   }
 
+  claim if succeeds { result.pass.events.is_empty() }
+
   if marks.size < 2 { fail :fewer_than_two }
   if marks[0] != 0 { fail :first_not_zero }
   for index in 1..marks.size {
@@ -106,10 +109,15 @@ export fn Survey.direction(self) -> Direction {
 export fn Survey.marks_pressed(self) -> Int { @pass.mark_count() }
 
 // Call this for each reading. The instrument has to give them at a steady rate.
-export fn Survey.add_reading(edit self, reading: Reading) { @pass.add_reading(reading) }
+export fn Survey.add_reading(edit self, reading: Reading) {
+  claim @pass.events == old @pass.events + [:reading(reading)]
+
+  @pass.add_reading(reading)
+}
 
 // Call this as the walker passes each mark, including those at both ends of the line.
 export fn Survey.press_mark(edit self) {
+  claim @pass.events == old @pass.events + [:mark]
   claim @marks_pressed() == old @marks_pressed() + 1
 
   @pass.press_mark()
@@ -119,6 +127,7 @@ export fn Survey.press_mark(edit self) {
 // mark until the first one after `rejoin_line` stays blank. Marks on the way still have to be
 // pressed.
 export fn Survey.leave_line(edit self) {
+  claim @pass.events == old @pass.events + [:leave]
   claim @pass.is_off_line
 
   @pass.leave_line()
@@ -126,6 +135,7 @@ export fn Survey.leave_line(edit self) {
 
 // Call this when the walker is back on the line. Each pass begins on the line.
 export fn Survey.rejoin_line(edit self) {
+  claim @pass.events == old @pass.events + [:rejoin]
   claim not @pass.is_off_line
 
   @pass.rejoin_line()
@@ -134,6 +144,8 @@ export fn Survey.rejoin_line(edit self) {
 // Forgets the pass in progress, and makes `line` the next to be walked. Use it to walk a line again
 // because its row looks wrong, to put off a repeat, or to resume after the logger has restarted.
 export fn Survey.go_to_line(edit self, line: u32) {
+  claim @pass.events.is_empty()
+
   @pass = Pass.new()
   @line = line
 }
@@ -141,24 +153,40 @@ export fn Survey.go_to_line(edit self, line: u32) {
 // Returns the current line's row, and moves on to the next line. If it fails, the pass is
 // forgotten, and the same line has to be walked again in the same direction.
 export fn Survey.end_pass(edit self) -> Row fails Repeat {
-  spec spans = old @pass.spans
+  spec events = old @pass.events
   spec way = if old @line % 2 == 0 { Direction.outward } else { Direction.homeward }
   spec ground = (old @pass).lay_out(old @marks, way)
 
   // A bad pass is flagged and leaves no trace. Any other gives the row for its line.
-  claim if spans.size != @marks.size { fails :wrong_mark_count(_) }
-  claim fails
-    == (spans.size != @marks.size or any span in spans[..spans.size - 1] { span is :walked([]) })
+  claim if mark_count(events) != @marks.size {
+    fails :wrong_mark_count(count) and count == mark_count(events)
+  } else if any mark in 1..@marks.size { has_no_readings_after(events, mark) } {
+    fails :no_readings_after_mark(first)
+      and 1 <= first < @marks.size
+      and every mark in 1..=first { has_no_readings_after(events, mark) == (mark == first) }
+  } else {
+    succeeds
+  }
+
   claim if fails { identical(self, Survey { ..old self, pass: @pass }) }
-  claim @pass.spans.is_empty() and not @pass.is_off_line
+  claim @pass.events.is_empty() and @pass.spans.is_empty() and not @pass.is_off_line
   claim if succeeds { result.line == old @line and @line == old @line + 1 }
   claim if succeeds { result.cells.size == @width() }
 
   // Ground that was skipped stays blank, however the row is moved.
   claim if succeeds {
     every end in 1..@marks.size {
-      if (old @pass).span_ending_at(way, end) is :skipped {
+      if was_off_line_after(events, press_before(@marks, way, end)) {
         every at in Int(@marks[end - 1])..Int(@marks[end]) { result.cells[at] is none }
+      }
+    }
+  }
+
+  // No other ground is lost, except by the move.
+  claim if succeeds {
+    every end in 1..@marks.size {
+      if not was_off_line_after(events, press_before(@marks, way, end)) {
+        every at in Int(@marks[end - 1])..Int(@marks[end]) { ground[at] is not none }
       }
     }
   }

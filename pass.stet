@@ -1,5 +1,6 @@
 // Records one walk along a line, and lays it out on the map.
 
+import ./events { Event, ends_off_line, mark_count, readings_after, was_off_line_after }
 import ./pace { Reading }
 
 // An outward pass starts at the first mark, and a homeward one at the last.
@@ -18,7 +19,25 @@ pub type Marks = List<u32>
 pub type Span = walked(List<Reading>) | skipped
 
 // Each press of the mark button opens a span, so the last span lies beyond the end of the line.
-pub type Pass { pub readonly spans: List<Span> = [], pub readonly is_off_line: Bool = false }
+pub type Pass {
+  pub readonly spans: List<Span> = [],
+  pub readonly is_off_line: Bool = false,
+
+  // Every reading and press since the pass began.
+  pub readonly events: ProofOnly<List<Event>> = proof_only([]),
+}
+  claim @spans.size == mark_count(@events)
+  claim @is_off_line == ends_off_line(@events)
+
+  // A span is skipped only if the walker was off the line in it. Any other holds just its readings.
+  claim every index, span in @spans {
+    match span {
+      :skipped => was_off_line_after(@events, index + 1)
+      :walked(readings) => not was_off_line_after(@events, index + 1)
+        and readings == readings_after(@events, index + 1)
+    }
+  }
+
   // Nothing is recorded on a detour.
   claim if @is_off_line and @spans.size > 0 { @spans[@spans.size - 1] is :skipped }
 
@@ -32,19 +51,25 @@ pub type Pass { pub readonly spans: List<Span> = [], pub readonly is_off_line: B
 pub fn Pass.new() -> Pass { Pass {} }
 
 pub fn Pass.add_reading(edit self, reading: Reading) {
+  @events = proof_only(@events + [:reading(reading)])
   if edit @spans.last() is some(:walked(readings)) { readings.push(reading) }
 }
 
 pub fn Pass.press_mark(edit self) {
+  @events = proof_only(@events + [:mark])
   @spans.push(if @is_off_line { :skipped } else { :walked([]) })
 }
 
 pub fn Pass.leave_line(edit self) {
+  @events = proof_only(@events + [:leave])
   @is_off_line = true
   if edit @spans.last() is some(span) { span = :skipped }
 }
 
-pub fn Pass.rejoin_line(edit self) { @is_off_line = false }
+pub fn Pass.rejoin_line(edit self) {
+  @events = proof_only(@events + [:rejoin])
+  @is_off_line = false
+}
 
 pub fn Pass.mark_count(self) -> Size { @spans.size }
 
@@ -77,6 +102,15 @@ pub fn Pass.lay_out(self, marks: Marks, direction: Direction) -> List<Reading?> 
   }
 
   cells
+}
+
+// The press, counting from 1, after which the walker crossed the ground between marks `end - 1` and
+// `end`.
+pub spec fn press_before(marks: Marks, direction: Direction, end: Int) -> Int {
+  match direction {
+    :outward => end
+    :homeward => marks.size - end
+  }
 }
 
 // The span in which the walker crossed the ground between marks `end - 1` and `end`.
