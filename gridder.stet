@@ -8,7 +8,7 @@ import ./drift
 import ./events { has_no_readings_after, mark_count, was_off_line_after }
 import ./lag { Lags }
 import ./pace
-import ./pass { Marks, Pass, press_before }
+import ./pass { Marks, Pass, is_ground_of, press_before }
 
 pub type Reading = pace.Reading
 pub type Direction = pass.Direction
@@ -182,14 +182,9 @@ export fn Survey.end_pass(edit self) -> Row fails Repeat {
     }
   }
 
-  // No other ground is lost, except by the move.
-  claim if succeeds {
-    every end in 1..@marks.size {
-      if not was_off_line_after(events, press_before(@marks, way, end)) {
-        every at in Int(@marks[end - 1])..Int(@marks[end]) { ground[at] is not none }
-      }
-    }
-  }
+  // Before it's corrected, the row is what was read between each two marks, spread over their
+  // cells.
+  claim if succeeds { is_ground_of(ground, events, @marks, way) }
 
   // Each cell is what was read `shift` cells away, less the baseline, if both places were walked.
   claim if succeeds { result.baseline == drift.baseline(ground) }

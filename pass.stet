@@ -81,12 +81,7 @@ pub fn Pass.find_empty_span(self) -> Size? {
 // Returns a value for each cell from the first mark to the last, whichever way the line was walked.
 pub fn Pass.lay_out(self, marks: Marks, direction: Direction) -> List<Reading?> {
   require marks.size == @mark_count(), @find_empty_span() is none
-  claim result.size == marks[marks.size - 1]
-  claim every end in 1..marks.size {
-    every at in Int(marks[end - 1])..Int(marks[end]) {
-      result[at] == @value_at(marks, direction, end, at)
-    }
-  }
+  claim is_ground_of(result, @events, marks, direction)
 
   var cells = List<Reading?>()
   for end in 1..marks.size {
@@ -113,23 +108,33 @@ pub spec fn press_before(marks: Marks, direction: Direction, end: Int) -> Int {
   }
 }
 
-// The span in which the walker crossed the ground between marks `end - 1` and `end`.
-pub spec fn Pass.span_ending_at(self, direction: Direction, end: Int) -> Span {
-  match direction {
-    :outward => @spans[end - 1]
-    :homeward => @spans[@spans.size - 1 - end]
-  }
-}
+// Whether each cell holds what the walker read there, or is blank because they were off the line.
+pub spec fn is_ground_of(
+  cells: [Reading?],
+  events: [Event],
+  marks: Marks,
+  direction: Direction,
+) -> Bool {
+  cells.size == marks[marks.size - 1] and every end in 1..marks.size {
+    every at in Int(marks[end - 1])..Int(marks[end]) {
+      press = press_before(marks, direction, end)
+      cells_behind = match direction {
+        :outward => at - marks[end - 1]
+        :homeward => marks[end] - 1 - at
+      }
 
-// What the walker read at the cell `at`, which lies between marks `end - 1` and `end`.
-pub spec fn Pass.value_at(self, marks: Marks, direction: Direction, end: Int, at: Int) -> Reading? {
-  :walked(readings) = @span_ending_at(direction, end) else return none
-  cells_behind = match direction {
-    :outward => at - marks[end - 1]
-    :homeward => marks[end] - 1 - at
+      if was_off_line_after(events, press) {
+        cells[at] is none
+      } else {
+        cells[at] is some(value)
+          and value == pace.exact_mean(
+            readings_after(events, press),
+            marks[end] - marks[end - 1],
+            cells_behind,
+          )
+      }
+    }
   }
-
-  pace.cell_value(readings, marks[end] - marks[end - 1], cells_behind)
 }
 
 // `cell` counts from the end of the span that the walker reached first.
