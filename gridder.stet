@@ -86,7 +86,9 @@ export fn Survey.new(marks: [u32], max_lag: u32) -> Survey fails BadMarks {
     result.marks == marks and result.max_lag == max_lag and result.line == 0
   }
 
-  claim if succeeds { result.pass.events.is_empty() }
+  claim if succeeds {
+    result.pass.events.is_empty() and result.lags == Lags {} and result.unshifted.is_empty()
+  }
 
   if marks.size < 2 { fail :fewer_than_two }
   if marks[0] != 0 { fail :first_not_zero }
@@ -145,6 +147,7 @@ export fn Survey.rejoin_line(edit self) {
 // because its row looks wrong, to put off a repeat, or to resume after the logger has restarted.
 export fn Survey.go_to_line(edit self, line: u32) {
   claim @pass.events.is_empty()
+  claim identical(self, Survey { ..old self, pass: @pass, line })
 
   @pass = Pass.new()
   @line = line
@@ -197,6 +200,51 @@ export fn Survey.end_pass(edit self) -> Row fails Repeat {
         result.cells[at] is none
       }
     }
+  }
+
+  // The row is kept as it was before the move, and no other line's row changes.
+  claim if succeeds {
+    @unshifted.get(result.line) is some(kept) and every at in 0..@width() {
+      if ground[at] is some(value) {
+        result.baseline is some(level) and kept[at] is some(cell) and cell == value - level
+      } else {
+        kept[at] is none
+      }
+    }
+  }
+
+  claim every other: Int {
+    other == old @line or @unshifted.get(other) == (old @unshifted).get(other)
+  }
+
+  claim identical(self, Survey {
+    ..old self,
+    pass: @pass,
+    line: @line,
+    lags: @lags,
+    unshifted: @unshifted,
+  })
+
+  // So lag is measured between two rows that were never moved. It replaces its direction's last.
+  claim if succeeds {
+    if (old @unshifted).get(result.line - 1) is some(previous)
+        and lag.find_offset(previous, @unshifted[result.line], @max_lag) is some(offset) {
+      result.lag is some(late) and late == if way is :outward { offset } else { -offset }
+    } else {
+      result.lag is none
+    }
+  }
+
+  claim if succeeds {
+    @lags.outward
+        == (if way is :outward { result.lag else old @lags.outward } else { old @lags.outward })
+      and @lags.homeward
+        == (if way is :homeward { result.lag else old @lags.homeward } else { old @lags.homeward })
+  }
+
+  // Only a homeward row is moved, by just what the latest lags call for, and never too far.
+  claim if succeeds {
+    result.shift == if way is :outward { 0 } else { @lags.correction() }
   }
 
   claim if succeeds {
