@@ -4,6 +4,8 @@ pub module
 
 must only panic explicitly
 
+part laws
+
 import ./drift
 import ./events { has_no_readings_after, mark_count, was_off_line_after }
 import ./lag { Lags }

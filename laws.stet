@@ -1,0 +1,48 @@
+// Rules that compare two surveys. Each function makes the real calls, and claims that the rule
+// held. They're proved for every pair of surveys, and are never run.
+
+part of gridder
+
+// Ends `pass` as the current line's, and returns none if it's flagged.
+fn row_for(edit survey: Survey, pass: Pass) -> Row? {
+  survey.pass = pass
+  survey.end_pass() catch _ { none }
+}
+
+// An outward row depends on its own pass alone, whatever went wrong before it.
+fn outward_row_ignores_the_past(take a: Survey, take b: Survey, pass: Pass) -> Bool {
+  require a.marks == b.marks, a.line % 2 == 0, b.line % 2 == 0
+  claim result
+
+  row_for(edit a, pass)?.cells == row_for(edit b, pass)?.cells
+}
+
+// Errors don't add up. Where lag can be measured, a row depends on its own pass and the two before
+// it, and on no earlier row, lag or shift. The two surveys also agree on all that the next row
+// uses.
+fn row_ignores_all_but_three_passes(
+  take a: Survey,
+  take b: Survey,
+  first: Pass,
+  second: Pass,
+  third: Pass,
+) -> Bool {
+  require a.marks == b.marks, a.max_lag == b.max_lag, a.line == b.line
+  claim result
+
+  a_first = row_for(edit a, first)
+  b_first = row_for(edit b, first)
+  if a_first is none { return b_first is none }
+
+  a_second = row_for(edit a, second)
+  b_second = row_for(edit b, second)
+  if a_second?.lag is none { return b_second?.lag is none }
+
+  a_third = row_for(edit a, third)
+  b_third = row_for(edit b, third)
+  if a_third?.lag is none { return b_third?.lag is none }
+
+  a_third == b_third
+    and a.lags == b.lags
+    and a.unshifted.get(a.line - 1) == b.unshifted.get(b.line - 1)
+}
