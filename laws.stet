@@ -3,6 +3,10 @@
 
 part of gridder
 
+import ./level {
+  baseline_rises, cell_rises, cells_rise, events_rise, ground_rises, presses_ignore_level,
+}
+
 // Ends `pass` as the current line's, and returns none if it's flagged.
 fn row_for(edit survey: Survey, pass: Pass) -> Row? {
   survey.pass = pass
@@ -45,4 +49,44 @@ fn row_ignores_all_but_three_passes(
   a_third == b_third
     and a.lags == b.lags
     and a.unshifted.get(a.line - 1) == b.unshifted.get(b.line - 1)
+}
+
+// The instrument's level doesn't show. If it's higher by `rise` throughout a pass, only that row's
+// baseline changes. The surveys are left identical, so the same goes for each later pass.
+fn level_changes_only_the_baseline(
+  take survey: Survey,
+  pass: Pass,
+  raised: Pass,
+  rise: Int,
+) -> ProofOnly<Bool> {
+  proved require events_rise(pass.events, raised.events, rise)
+  claim result
+
+  var drifted = copy survey
+  spec marks = survey.marks
+  spec way = survey.direction()
+  spec line = survey.line
+  steady_row = row_for(edit survey, pass)
+  drifted_row = row_for(edit drifted, raised)
+
+  proof presses_ignore_level(pass.events, raised.events, rise)
+  prove (steady_row is none) == (drifted_row is none)
+  if steady_row is some(row) and drifted_row is some(other) {
+    spec ground = pass.lay_out(marks, way)
+    spec higher = raised.lay_out(marks, way)
+    proof ground_rises(ground, higher, pass.events, raised.events, marks, way, rise, marks.size - 1)
+    prove cells_rise(ground, higher, rise)
+    proof baseline_rises(ground, higher, rise)
+    prove survey.unshifted[line] == drifted.unshifted[line]
+    prove row.lag == other.lag
+    prove row.shift == other.shift
+    prove row.cells == other.cells
+    return proof_only(
+      identical(survey, drifted)
+        and other == Row { ..row, baseline: other.baseline }
+        and cell_rises(row.baseline, other.baseline, rise)
+    )
+  }
+
+  proof_only(identical(survey, drifted) and steady_row is none and drifted_row is none)
 }

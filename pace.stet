@@ -51,7 +51,7 @@ pub spec fn exact_mean(readings: [Reading], cell_count: Int, cell: Int) -> Int {
   (2 * total + readings.size).floor_div(2 * readings.size)
 }
 
-spec fn sum_of_pieces(readings: [Reading], cell_count: Int, start: Int, end: Int) -> Int {
+pub spec fn sum_of_pieces(readings: [Reading], cell_count: Int, start: Int, end: Int) -> Int {
   decreases end - start
 
   if end <= start or cell_count <= 0 { return 0 }
