@@ -41,13 +41,17 @@ pub fn shifted(cells: [Int?], shift: Offset) -> List<Int?> {
 }
 
 // How well two rows agree when one is slid along the other.
-data Fit { offset: Int, correlation: F64, overlap: F64 }
+data Fit { offset: Int, correlation: F64, overlap: F64, variance: F64 }
+
+// How much of the variance the rows don't share. Sliding a slope leaves less of it to compare, and
+// so lowers its correlation, but doesn't change this.
+fn Fit.misfit(self) -> F64 { max(1.0 - @correlation, rounding_error) * @variance }
 
 // Rows of pure noise correlate by about 1 / sqrt(overlap). A fit has to be this many times that, so
 // one of fewer than 16 cells never counts.
 const min_significance = 4.0
 
-// On a steady slope every offset fits well. So the best has to beat the worst by this many times
+// On a steady slope every offset fits well. So the best has to beat another by this many times
 // what noise would do. On a noisy slope, chance alone puts about 6 between the best and the worst.
 const min_contrast = 10.0
 
@@ -67,19 +71,18 @@ pub fn find_offset(previous: [Int?], row: [Int?], max_offset: u32) -> Offset? {
   }
 
   best = try fits.max_by(fit => (fit.correlation, -F64(fit.offset).abs()))
-  worst = try fits.min_by(fit => fit.correlation)
-  if not -Int(max_offset) <= best.offset <= max_offset or not is_convincing(best, worst) {
+  if not -Int(max_offset) <= best.offset <= max_offset or not is_convincing(best, fits) {
     return none
   }
 
   best.offset
 }
 
-fn is_convincing(best: Fit, worst: Fit) -> Bool {
-  noise = 1.0 / best.overlap.sqrt()
-  contrast = best.correlation - worst.correlation - rounding_error
-  best.correlation >= min_significance * noise
-    and contrast > min_contrast * noise * (1.0 - best.correlation)
+fn is_convincing(best: Fit, fits: [Fit]) -> Bool {
+  best.correlation >= min_significance / best.overlap.sqrt() and fits.any(other => {
+    noise = 1.0 / min(best.overlap, other.overlap).sqrt()
+    other.misfit() > best.misfit() * (1.0 + min_contrast * noise)
+  })
 }
 
 // Returns Pearson's correlation over the cells that both rows have, or none if either is flat
@@ -102,5 +105,6 @@ fn fit_at(previous: [Int?], row: [Int?], offset: Int) -> Fit? {
   if spread_a == 0.0 or spread_b == 0.0 { return none }
 
   shared = pairs.sum(((a, b)) => (a - mean_a) * (b - mean_b))
-  Fit { offset, correlation: shared / (spread_a * spread_b).sqrt(), overlap }
+  spread = (spread_a * spread_b).sqrt()
+  Fit { offset, correlation: shared / spread, overlap, variance: spread / overlap }
 }

@@ -44,6 +44,30 @@ test "noise alone seldom gives an offset, on the flat or on a slope" {
   expect found <= 5
 }
 
+// Sliding a slope further leaves less of it to compare, which by itself lowers the correlation.
+test "a wide limit doesn't make a lag out of noise, on the flat or on a slope" {
+  slope = each(0, 1, 5)
+  limit = each(u32(20), 30, 60)
+  ground = row_of(at => slope * at)
+  var rng = random.new(3), found = 0
+  for _ in 0..50 {
+    if find_offset(noisy(ground, edit rng), noisy(ground, edit rng), limit) is not none {
+      found += 1
+    }
+  }
+
+  expect found <= 1
+}
+
+test "a ditch is found on a noisy slope" {
+  on_slope = [50, 47].map(center => row_of(at => 5 * at + max(0, 100 - 25 * (at - center).abs())))
+  var rng = random.new(4)
+  for _ in 0..50 {
+    offset = find_offset(noisy(on_slope[0], edit rng), noisy(on_slope[1], edit rng), 30)
+    expect offset is some(-4..=-2)
+  }
+}
+
 test "blanks are left out of the comparison" {
   var previous = ditch_at(50), row = ditch_at(52)
   for at in 10..30 { (previous[at], row[at + 5]) = (none, none) }
