@@ -47,9 +47,11 @@ data Fit { offset: Int, correlation: F64, overlap: F64, variance: F64 }
 // so lowers its correlation, but doesn't change this.
 fn Fit.misfit(self) -> F64 { max(1.0 - @correlation, rounding_error) * @variance }
 
-// Rows of pure noise correlate by about 1 / sqrt(overlap). A fit has to be this many times that, so
-// one of fewer than 16 cells never counts.
+// Rows of pure noise correlate by about 1 / sqrt(overlap). A fit has to be this many times that.
 const min_significance = 4.0
+
+// Fewer cells can never be significant, but could fit so well by chance as to hide the true offset.
+const min_overlap = 16
 
 // On a steady slope every offset fits well. So the best has to beat another by this many times
 // what noise would do. On a noisy slope, chance alone puts about 6 between the best and the worst.
@@ -62,11 +64,16 @@ const rounding_error = 1e-9
 pub fn find_offset(previous: [Int?], row: [Int?], max_offset: u32) -> Offset? {
   require previous.size == row.size
   claim if result is some(offset) { offset.abs() <= max_offset }
+  claim if result is some(offset) { shared_cells(previous, row, offset, row.size) >= 16 }
 
   // Looking one cell too far tells a fit at the limit from one that is still improving there.
   reach = min(Int(max_offset) + 1, row.size)
   var fits = List<Fit>()
-  for offset in -reach..=reach {
+  for offset in -reach..reach + 1 {
+    invariant every fit in fits {
+      shared_cells(previous, row, fit.offset, row.size) >= min_overlap
+    }
+
     if fit_at(previous, row, offset) is some(fit) { fits.push(fit) }
   }
 
@@ -78,6 +85,12 @@ pub fn find_offset(previous: [Int?], row: [Int?], max_offset: u32) -> Offset? {
   best.offset
 }
 
+// Counts the cells of `previous`, before `end`, that have a value and meet one in `row`.
+spec fn shared_cells(previous: [Int?], row: [Int?], offset: Int, end: Int) -> Int {
+  range_list(0, end)
+    .count(at => previous.get(at) is some(some(_)) and row.get(at + offset) is some(some(_)))
+}
+
 fn is_convincing(best: Fit, fits: [Fit]) -> Bool {
   best.correlation >= min_significance / best.overlap.sqrt() and fits.any(other => {
     noise = 1.0 / min(best.overlap, other.overlap).sqrt()
@@ -85,17 +98,22 @@ fn is_convincing(best: Fit, fits: [Fit]) -> Bool {
   })
 }
 
-// Returns Pearson's correlation over the cells that both rows have, or none if either is flat
-// there.
+// Returns Pearson's correlation over the cells that both rows have, or none if those are too few,
+// or either row is flat there.
 fn fit_at(previous: [Int?], row: [Int?], offset: Int) -> Fit? {
   require previous.size == row.size, -row.size <= offset <= row.size
+  claim if result is some(fit) {
+    fit.offset == offset and shared_cells(previous, row, offset, row.size) >= min_overlap
+  }
 
   var pairs = List<(F64, F64)>()
   for at in max(0, -offset)..min(row.size, row.size - offset) {
+    invariant pairs.size == shared_cells(previous, row, offset, at)
+
     if previous[at] is some(a) and row[at + offset] is some(b) { pairs.push((F64(a), F64(b))) }
   }
 
-  if pairs.is_empty() { return none }
+  if pairs.size < min_overlap { return none }
 
   overlap = F64(pairs.size)
   mean_a = pairs.sum(((a, _)) => a) / overlap

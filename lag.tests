@@ -78,6 +78,19 @@ test "a limit wider than the row is harmless" {
   expect find_offset(ditch_at(50), ditch_at(53), u32.max_value()) == 3
 }
 
+// Any two cells correlate perfectly, one way or the other.
+test "a sliver of overlap doesn't hide a noisy ditch" {
+  var previous = ditch_at(50), row = ditch_at(53)
+  for at in 0..120 {
+    if not 35 <= at < 65 { (previous[at], row[at]) = (none, none) }
+  }
+
+  var rng = random.new(5)
+  for _ in 0..50 {
+    expect find_offset(noisy(previous, edit rng), noisy(row, edit rng), 30) is some(2..=4)
+  }
+}
+
 test shifted {
   [1, 2, 3], 0           => [1, 2, 3]
   [1, 2, 3], 1           => [none, 1, 2]
