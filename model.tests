@@ -1,8 +1,120 @@
 // Compares the library with a slow model of the spec, on any mix of readings and presses.
 
-import ./gridder { Survey }
+import ./events { Event }
+import ./gridder { Reading, Row, Survey }
+import ./walks { Field, Outcome, Step, take_step }
 
-type Event = reading(i16) | mark | leave | rejoin
+// The model keeps every good pass as it was before the move, and looks back through them all.
+data GoodPass { line: Int, cells: List<Int?>, lag: Int? }
+
+data Model { marks: List<u32>, max_lag: Int, line: Int = 0, passes: List<GoodPass> = [] }
+
+fn Model.take_step(edit self, step: Step) -> Outcome {
+  if step.go_to is some(line) {
+    @line = line
+    return :given_up
+  }
+
+  events = step.events
+  presses = List.filled_by(events.size, at => at).filter(at => events[at] is :mark)
+  if presses.size != @marks.size { return :repeat(:wrong_mark_count(presses.size)) }
+
+  marks = if @line % 2 == 0 { @marks } else { @marks.reversed() }
+  var ground = List<Int?>()
+  for span in 0..marks.size - 1 {
+    width = (Int(marks[span + 1]) - marks[span]).abs()
+    during = events[presses[span]..presses[span + 1]]
+    if is_off_line_after(events[..presses[span]]) or during.has(:leave) {
+      ground.grow_by(width, none)
+      continue
+    }
+
+    var pieces = List<Int>()
+    for event in during {
+      if event is :reading(value) { pieces.grow_by(width, value) }
+    }
+
+    if pieces.is_empty() { return :repeat(:no_readings_after_mark(span + 1)) }
+
+    for share in pieces.chunks(pieces.size / width) {
+      ground.push((F64(share.sum()) / F64(share.size) + 0.5).floor().to_int())
+    }
+  }
+
+  if @line % 2 == 1 { ground.reverse() }
+  :row(@add_row(ground))
+}
+
+fn is_off_line_after(events: [Event]) -> Bool {
+  events.last_where(event => event is :leave | :rejoin) is some(:leave)
+}
+
+fn Model.add_row(edit self, ground: [Int?]) -> Row {
+  line = @line
+  values = ground.filter_map(cell => cell).sorted()
+  median = values.get((values.size - 1) / 2)
+  cells: List<Int?> = ground.map(cell => try cell - try median)
+  lag = @lag_of(cells)
+  @passes.push(GoodPass { line, cells, lag })
+  @line += 1
+
+  latest = [0, 1].filter_map(
+    way => @passes.last_where(pass => pass.line % 2 == way and pass.lag is not none)?.lag
+  )
+  shift = if line % 2 == 0 or latest.is_empty() { 0 } else { latest.sum() / latest.size }
+  var moved = List<Int?>()
+  moved.grow_by(cells.size, none)
+  for at, cell in cells {
+    if cells.get(at + shift) is some(some(_)) { moved[at + shift] = cell }
+  }
+
+  Row { line, cells: moved, baseline: median.map(level => Reading(level)), lag, shift }
+}
+
+data Match { lag: Int, overlap: F64, correlation: F64, misfit: F64 }
+
+// The rows are compared in the order that this one was walked, so a late anomaly has a higher
+// index.
+fn Model.lag_of(self, cells: [Int?]) -> Int? {
+  var before = copy (try @passes.last_where(pass => pass.line == @line - 1)).cells, row = copy cells
+  if @line % 2 == 1 {
+    before.reverse()
+    row.reverse()
+  }
+
+  lags = List.filled_by(2 * @max_lag + 3, index => index - @max_lag - 1)
+  matches = lags.filter_map(lag => match_at(before, row, lag))
+  best = try matches.max_by(each => each.correlation)
+  beats_noise = best.correlation * best.overlap.sqrt() >= 4.0
+  beats_another = matches.any(other => {
+    (other.misfit / best.misfit - 1.0) * min(best.overlap, other.overlap).sqrt() > 10.0
+  })
+
+  if best.lag.abs() <= @max_lag and beats_noise and beats_another { best.lag } else { none }
+}
+
+// Unlike the library's, these sums are exact.
+fn match_at(before: [Int?], row: [Int?], lag: Int) -> Match? {
+  pairs = List
+    .filled_by(row.size, at => at)
+    .filter_map(at => (try before[at], try (try row.get(at + lag))))
+  count = pairs.size
+  (sum_a, sum_b) = (pairs.sum(pair => pair.0), pairs.sum(pair => pair.1))
+  if count < 16 { return none }
+
+  spread_a = count * pairs.sum(((a, _)) => a * a) - sum_a * sum_a
+  spread_b = count * pairs.sum(((_, b)) => b * b) - sum_b * sum_b
+  if spread_a == 0 or spread_b == 0 { return none }
+
+  shared = F64(count * pairs.sum(((a, b)) => a * b) - sum_a * sum_b)
+  spread = (F64(spread_a) * F64(spread_b)).sqrt()
+  Match {
+    lag,
+    overlap: F64(count),
+    correlation: shared / spread,
+    misfit: (spread - shared) / F64(count * count),
+  }
+}
 
 type MarkCount = Int where 2 <= it <= 4
 
@@ -15,61 +127,59 @@ fn Walk.events(self) -> List<Event> {
   events
 }
 
-fn is_off_line_after(events: [Event]) -> Bool {
-  events.last_where(event => event is :leave | :rejoin) is some(:leave)
-}
-
-// Returns none if the pass has to be repeated.
-fn model_row(events: [Event], line: Int) -> List<Int?>? {
-  presses = List.filled_by(events.size, at => at).filter(at => events[at] is :mark)
-  if presses.size != 3 { return none }
-
-  var cells = List<Int?>()
-  for span, width in if line % 2 == 0 { [3, 2] } else { [2, 3] } {
-    during = events[presses[span]..presses[span + 1]]
-    if is_off_line_after(events[..presses[span]]) or during.has(:leave) {
-      cells.grow_by(width, none)
-      continue
-    }
-
-    var pieces = List<Int>()
-    for event in during {
-      if event is :reading(value) { pieces.grow_by(width, value) }
-    }
-
-    if pieces.is_empty() { return none }
-
-    for share in pieces.chunks(pieces.size / width) {
-      cells.push((F64(share.sum()) / F64(share.size) + 0.5).floor().to_int())
-    }
-  }
-
-  if line % 2 == 1 { cells.reverse() }
-  values = cells.filter_map(cell => cell).sorted()
-  cells.map(cell => try cell - values[(values.size - 1) / 2])
-}
-
-fn push_pass(edit survey: Survey, events: [Event]) -> List<Int?>? {
-  for event in events {
-    match event {
-      :reading(value) => survey.add_reading(value)
-      :mark => survey.press_mark()
-      :leave => survey.leave_line()
-      :rejoin => survey.rejoin_line()
-    }
-  }
-
-  row = survey.end_pass() catch _ { return none }
-  row.cells
-}
-
 // These rows are too short to have a lag.
 test "a survey agrees with the model" (walks: List<Walk>) {
-  var survey = Survey.new([0, 3, 5], 2), line = 0
+  var survey = Survey.new([0, 3, 5], 2), model = Model { marks: [0, 3, 5], max_lag: 2 }
   for walk in walks {
-    expected = model_row(walk.events(), line)
-    expect push_pass(edit survey, walk.events()) == expected
-    if expected is not none { line += 1 }
-    expect survey.current_line() == line
+    step = Step { events: walk.events() }
+    expect take_step(edit survey, step) == model.take_step(step)
+    expect survey.current_line() == model.line
   }
+}
+
+// Walks a made-up field with both the library and the model, and returns how each step ended.
+fn compare_on_field(seed: Int) -> List<Outcome> {
+  var field = Field.new(seed), outcomes = List<Outcome>()
+  var survey = Survey.new(field.marks, field.max_lag)
+  var model = Model { marks: field.marks, max_lag: field.max_lag }
+  for _ in 0..16 {
+    step = field.next_step(model.line)
+    outcome = take_step(edit survey, step)
+    expect outcome == model.take_step(step)
+    expect survey.current_line() == model.line
+    outcomes.push(outcome)
+  }
+
+  outcomes
+}
+
+test "a survey with lag, detours, flags and repeats agrees with the model" (seed: u32) {
+  _ = compare_on_field(seed)
+}
+
+test "the made-up fields have lag together with each other thing" {
+  var seen = Map<Text, Int>()
+  for seed in 0..200 {
+    outcomes = compare_on_field(seed)
+    for at, outcome in outcomes {
+      :row(row) = outcome else continue
+      if row.shift == 0 { continue }
+
+      seen.increment(if row.shift > 0 { "moved out" } else { "moved home" })
+      if row.lag is none { seen.increment("by older lags") }
+      if row.cells.count(cell => cell is none) > row.shift.abs() { seen.increment("with a detour") }
+      match outcomes[at - 1] {
+        :repeat(:wrong_mark_count(_)) => seen.increment("after a wrong count")
+        :repeat(:no_readings_after_mark(_)) => seen.increment("after an empty span")
+        :given_up => seen.increment("after going to a line")
+        :row(_) => {}
+      }
+
+      if outcomes[..at].any(earlier => earlier is :row(other) and other.line == row.line) {
+        seen.increment("walked again")
+      }
+    }
+  }
+
+  expect seen.size == 8 and seen.all((_, count) => count >= 5)
 }
