@@ -216,3 +216,14 @@ test "lag is measured against the neighboring line's latest row, and not the las
   survey.go_to_line(4)
   expect survey.cross_ditch(30, 1).lag is none
 }
+
+test "a ditch is where it was after hundreds of lines, though some passes had a false lag" {
+  error = each(-3, 3)
+  var survey = Survey.new([0, 60], 6)
+  for line in 0..300 {
+    // The bad passes go each way in turn. Each spoils its own lag, and the next line's.
+    since_bad = (line + 1) % 9
+    row = survey.cross_ditch(30, if since_bad == 0 { 1 + error } else { 1 })
+    if since_bad >= 3 or since_bad > 0 and line % 2 == 0 { expect row.peak() == 31 }
+  }
+}

@@ -1,0 +1,61 @@
+// Walks a field twice, with one thing changed, and checks that nothing else in the map changes.
+
+import random
+import ./events { Event }
+import ./gridder { Reading, Row, Survey }
+import ./walks { Field, Outcome, Step, take_step }
+
+// Returns a new survey of the field, and the steps and outcomes of another that was walked.
+fn walk_field(seed: Int) -> (Survey, List<(Step, Outcome)>) {
+  var field = Field.new(seed), log = List<(Step, Outcome)>()
+  var survey = Survey.new(field.marks, field.max_lag)
+  for _ in 0..16 {
+    step = field.next_step(survey.current_line())
+    log.push((step, take_step(edit survey, step)))
+  }
+
+  (Survey.new(field.marks, field.max_lag), log)
+}
+
+test "each pass can have its own level, and only the baselines change" (seed: u32) {
+  (fresh, log) = walk_field(seed)
+  var survey = fresh, rng = random.new(seed)
+  for (step, outcome) in log {
+    rise = Reading(rng.between(-2_000_000_000, 2_000_000_000))
+    raised: List<Event> = step.events.map(event => if event is :reading(value) {
+      :reading(value + rise)
+    } else {
+      event
+    })
+
+    expect take_step(edit survey, Step { ..step, events: raised })
+      == if outcome is :row(row) {
+        :row(Row { ..row, baseline: row.baseline.map(level => level + rise) })
+      } else {
+        outcome
+      }
+  }
+}
+
+test "without the flagged passes, every row is the same" (seed: u32) {
+  (fresh, log) = walk_field(seed)
+  var survey = fresh
+  for (step, outcome) in log {
+    if outcome is not :repeat(_) { expect take_step(edit survey, step) == outcome }
+  }
+}
+
+test "what is read on a detour changes nothing" (seed: u32, stray: Reading) {
+  (fresh, log) = walk_field(seed)
+  var survey = fresh
+  for (step, outcome) in log {
+    var events = List<Event>(), is_off_line = false
+    for event in step.events {
+      if event is :leave | :rejoin { is_off_line = event is :leave }
+      events.push(event)
+      if is_off_line { events.push(:reading(stray)) }
+    }
+
+    expect take_step(edit survey, Step { ..step, events }) == outcome
+  }
+}
