@@ -92,11 +92,15 @@ static bool log_survey(gridder_Survey *survey) {
   bool is_complete = true;
   char *text = NULL;
   size_t capacity = 0;
+  ssize_t size;
 
   announce_line(survey);
-  for (long long number = 1; getline(&text, &capacity, stdin) >= 0; number++) {
-    text[strcspn(text, "\r\n")] = '\0';
-    if (text[0] == '\0' || push(survey, text)) continue;
+  for (long long number = 1; (size = getline(&text, &capacity, stdin)) >= 0; number++) {
+    while (size > 0 && (text[size - 1] == '\n' || text[size - 1] == '\r')) text[--size] = '\0';
+
+    // A zero byte from the cable would otherwise end the text early, and make 1234 read as 12.
+    bool has_zero_byte = strlen(text) != (size_t)size;
+    if (size == 0 || (!has_zero_byte && push(survey, text))) continue;
     fprintf(stderr, "Ignored input line %lld, which is garbled.\n", number);
     is_complete = false;
   }

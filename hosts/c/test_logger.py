@@ -68,6 +68,14 @@ class LoggerTest(unittest.TestCase):
         self.assertIn("Ignored input line 3,", done.stderr)
         self.assertIn("Ignored input line 4,", done.stderr)
 
+    def test_noise_in_the_middle_of_a_line_does_not_cut_it_short(self):
+        for line in ["12\x0034", "\x0012", "12\r34", "mark\x00x", "\rmark"]:
+            with self.subTest(line):
+                log = f"mark\n0\n{line}\n3\nmark\nend\n"
+                done = subprocess.run([LOGGER, "0", "0", "2"], input=log, text=True, capture_output=True)
+                self.assertEqual((done.stdout, done.returncode), ("0,0,3\n", 1))
+                self.assertIn("Ignored input line 3,", done.stderr)
+
     def test_a_pass_that_is_never_ended_is_reported(self):
         done = run("0 0 2", "mark 0 3 mark")
         self.assertEqual((done.stdout, done.returncode), ("", 1))
