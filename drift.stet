@@ -26,6 +26,7 @@ proof fn rank_in_sorted(values: [Reading], at: Int) {
   require values.is_sorted(), 0 <= at < values.size
   claim values.count(value => value < values[at]) <= at < values.count(value => value <= values[at])
 
+  // Nothing from `at` on is smaller, and everything up to it is no larger.
   count_join(values[..at], values[at..], value => value < values[at])
   count_range(values[at..], value => value < values[at])
   count_join(values[..at + 1], values[at + 1..], value => value <= values[at])

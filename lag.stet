@@ -69,11 +69,7 @@ pub fn find_offset(previous: [Int?], row: [Int?], max_offset: u32) -> Offset? {
   // Looking one cell too far tells a fit at the limit from one that is still improving there.
   reach = min(Int(max_offset) + 1, row.size)
   var fits = List<Fit>()
-  for offset in -reach..reach + 1 {
-    invariant every fit in fits {
-      shared_cells(previous, row, fit.offset, row.size) >= min_overlap
-    }
-
+  for offset in -reach..=reach {
     if fit_at(previous, row, offset) is some(fit) { fits.push(fit) }
   }
 

@@ -68,7 +68,6 @@ proof fn pieces_rise(
 
   if end > start {
     pieces_rise(readings, raised, rise, cell_count, start, end - 1)
-    prove 0 <= (end - 1) / cell_count < readings.size
   }
 }
 

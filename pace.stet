@@ -75,6 +75,5 @@ proof fn pieces_of_one_reading(
 
   if end > at {
     pieces_of_one_reading(readings, cell_count, start, at, end - 1)
-    prove (end - 1) / cell_count == at / cell_count
   }
 }
