@@ -45,7 +45,7 @@ data Fit { offset: Int, correlation: F64, overlap: F64, variance: F64 }
 
 // How much of the variance the rows don't share. Sliding a slope leaves less of it to compare, and
 // so lowers its correlation, but doesn't change this.
-fn Fit.misfit(self) -> F64 { max(1.0 - @correlation, rounding_error) * @variance }
+fn Fit.misfit(self) -> F64 { (1.0 - @correlation) * @variance }
 
 // Rows of pure noise correlate by about 1 / sqrt(overlap). A fit has to be this many times that.
 const min_significance = 4.0
@@ -90,7 +90,8 @@ spec fn shared_cells(previous: [Int?], row: [Int?], offset: Int, end: Int) -> In
 fn is_convincing(best: Fit, fits: [Fit]) -> Bool {
   best.correlation >= min_significance / best.overlap.sqrt() and fits.any(other => {
     noise = 1.0 / min(best.overlap, other.overlap).sqrt()
-    other.misfit() > best.misfit() * (1.0 + min_contrast * noise)
+    other.correlation < 1.0 - rounding_error
+      and other.misfit() > best.misfit() * (1.0 + min_contrast * noise)
   })
 }
 

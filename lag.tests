@@ -33,6 +33,25 @@ test "a steady slope has no offset" {
   expect find_offset(row_of(at => 7 * at), row_of(at => 7 * at - 20), 6) is none
 }
 
+test "rounding doesn't give a steady slope an offset" {
+  slope = each(1, 7, 1_000_003)
+  limit = each(u32(6), 60, 200)
+  for other in 1..20 {
+    // A blank makes the means inexact.
+    var row = row_of(at => 333 * other * at - 20)
+    expect find_offset(row_of(at => slope * at), row, limit) is none
+    row[5 * other] = none
+    expect find_offset(row_of(at => slope * at), row, limit) is none
+  }
+}
+
+test "of evenly spaced furrows, the nearest gives the offset" {
+  offset = each(-2..=2)
+  previous = row_of(at => if at % 8 == 0 { 64 } else { 0 })
+  row = row_of(at => if (at - offset) % 8 == 0 { 64 } else { 0 })
+  expect find_offset(previous, row, 12) == offset
+}
+
 test "noise alone seldom gives an offset, on the flat or on a slope" {
   slope = each(0, 5)
   ground = row_of(at => slope * at)
@@ -47,7 +66,7 @@ test "noise alone seldom gives an offset, on the flat or on a slope" {
 // Sliding a slope further leaves less of it to compare, which by itself lowers the correlation.
 test "a wide limit doesn't make a lag out of noise, on the flat or on a slope" {
   slope = each(0, 1, 5)
-  limit = each(u32(20), 30, 60)
+  limit = each(u32(20), 30, 60, 200)
   ground = row_of(at => slope * at)
   var rng = random.new(3), found = 0
   for _ in 0..50 {
