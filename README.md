@@ -69,26 +69,48 @@ out of memory ends the process, unless the call is inside `gridder_TRY`.
 
 Lag is found by correlating each pass with the line before it. Outward rows stay put, and homeward
 rows are moved to fit, which leaves that many cells blank at one end and beside each obstacle.
+Keep `max_lag` well under the distance between ditches, or one may be matched with its neighbor.
 NOTES.md has the details, and the choices that the spec left open.
 
 ## What's proved
-For any readings and presses, in every call that returns:
-- Every row has as many cells as the last mark says.
-- Every row runs from the first mark to the last. Before the baseline and the lag are corrected, each
-  cell lies between the lowest and the highest of the readings that were spread over it.
-- Ground between two marks stays blank if the walker was off the line for any of it, however the row
-  is moved. Any other cell has a value, unless the move would fetch it from a blank or from off the row.
-- A pass is flagged exactly when it has the wrong number of marks, or a walked span with no readings.
-  It then leaves the survey as it was before that pass.
-- What's subtracted from a row is its median.
-- An outward row is never moved, and a homeward row by no more than `max_lag`.
+These hold for any readings and presses, in every call that returns. The numbers are those of the
+rules in NOTES.md.
+1. Every row has as many cells as the last mark says.
+2. Every row runs from the first mark to the last. Before the baseline and the lag are corrected, each
+   cell is the weighted mean of its share of what was read between its two marks, rounded to a whole
+   number. So it lies between the lowest and the highest of those readings.
+3. Ground between two marks stays blank if the walker was off the line for any of it, however the row
+   is moved, and nothing that was read there is used. Any other cell has a value, unless the move
+   would fetch it from a blank or from off the row.
+4. A pass is flagged exactly when it has the wrong number of marks, or a walked span with no readings,
+   and the reason gives that number or the first such span. It then leaves the survey as it was before
+   that pass.
+5. What's subtracted from a row is its median. Adding the same amount to every reading of a pass adds
+   it to that row's baseline, and changes no cell, lag or shift, in that row or any later one.
+6. An outward row is never moved, and depends on its own pass alone. A homeward row is moved by the
+   mean of the latest lag in each direction, and by no more than `max_lag`.
+   - A lag is measured between the unmoved rows of neighboring lines, which share 16 cells or more.
+   - A good pass changes only its own line's row and its own direction's lag, and moves on a line.
+     `go_to_line` forgets the pass in progress and sets the line, and changes nothing else.
+   - Errors don't add up. If three lines are walked in a row and the last two have a lag, the third's
+     row doesn't depend on anything before those three passes. Until then, an older lag is still used.
 
 No index is out of range and no sum overflows, apart from counts that would take centuries to.
 
+The proofs are of the Stet source. They stop at the calls in gridder.h, and don't cover running out of
+memory. Most of the claims are on `Survey.end_pass`. events.stet says what the presses mean, and
+laws.stet has the rules that compare two surveys.
+
+A released gridder.h lists `Survey`'s four `every method` claims as "not proved". The header is wrong
+about that: `stet prove --list-claims` shows each as proved for every method that it covers, and a
+method that breaks one fails `stet prove`. A header from `stet build` calls every claim unproved,
+since a build proves nothing.
+
 ## What's only tested
-- That each reading is recorded in its span, and that a cell is the exact weighted mean. These are
-  compared with a slow model.
-- That a change in the instrument's level leaves a row exactly as it was.
-- That the lag which is found is the true one, and that correcting it improves the map. This is tried on
-  simulated ground with noise, but not yet on a real survey.
-- `go_to_line`, and the C logger, on fields of up to a million readings.
+- Whether two lines have a lag, and what it is. The proofs would hold if none were ever found, or a
+  wrong one within `max_lag`. The search is tried on simulated ditches, slopes and noise, and so is
+  that correcting lag improves the map. Neither has been tried on a real survey yet.
+- That search within a whole survey, which is compared with a slow model on made-up fields that have
+  detours, uneven marks, flagged passes and lines walked again. The model has the same thresholds, so
+  it can't show that they're well chosen.
+- The C logger and the library as C calls it, on fields of up to a million readings.
