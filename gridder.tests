@@ -227,3 +227,15 @@ test "a ditch is where it was after hundreds of lines, though some passes had a 
     if since_bad >= 3 or since_bad > 0 and line % 2 == 0 { expect row.peak() == 31 }
   }
 }
+
+test "a bad pass moves no row once its line has been walked again" {
+  var survey = Survey.new([0, 60], 12)
+  _ = survey.cross_ditch(30, 1)
+  expect survey.cross_ditch(30, 9).lag == 10
+  expect survey.cross_ditch(30, 1).lag == 10
+
+  survey.go_to_line(1)
+  expect survey.cross_ditch(30, 1).peak() == 31
+  survey.go_to_line(3)
+  expect survey.cross_ditch(30, 1).peak() == 31
+}
