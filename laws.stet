@@ -21,6 +21,22 @@ fn outward_row_ignores_the_past(take a: Survey, take b: Survey, pass: Pass) -> B
   row_for(edit a, pass)?.cells == row_for(edit b, pass)?.cells
 }
 
+// A pass that's walked again straight away might as well never have been walked.
+fn replaced_pass_leaves_no_trace(take survey: Survey, line: u32, bad: Pass, good: Pass) -> Bool {
+  claim result
+
+  survey.go_to_line(line)
+  var redone = copy survey
+  _ = row_for(edit redone, bad)
+  redone.go_to_line(line)
+
+  row = row_for(edit survey, good)
+  redone_row = row_for(edit redone, good)
+  if row is none { return redone_row is none }
+
+  row == redone_row and survey.lags == redone.lags and survey.unshifted == redone.unshifted
+}
+
 // Errors don't add up. Where lag can be measured, a row depends on its own pass and the two before
 // it, and on no earlier row, lag or shift. The two surveys also agree on all that the next row
 // uses.

@@ -59,3 +59,24 @@ test "what is read on a detour changes nothing" (seed: u32, stray: Reading) {
     expect take_step(edit survey, Step { ..step, events }) == outcome
   }
 }
+
+test "once a line is walked again, what its earlier pass read changes no row" (seed: u32) {
+  (fresh, log) = walk_field(seed)
+  lines = log.map(((_, outcome)) => if outcome is :row(row) { some(row.line) } else { none })
+  for first, line in lines {
+    if line is none { continue }
+
+    later = lines[first + 1..].find(line) else continue
+    var survey = copy fresh
+    for at, (step, outcome) in log {
+      events: List<Event> = step.events.map(event => if at == first and event is :reading(_) {
+        :reading(0)
+      } else {
+        event
+      })
+
+      changed = take_step(edit survey, Step { ..step, events })
+      if at > first + later { expect changed == outcome }
+    }
+  }
+}
