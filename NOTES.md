@@ -35,5 +35,5 @@
   one that is known. Until both are, a slanting ditch is taken for lag, so line 1 can be off by its slant.
 - Even lines are walked outward and odd ones homeward, also after `go_to_line`. Walking a line again
   doesn't change the rows that other lines have already given.
-- A pass that is walked again keeps its say in the lag correction until a newer lag is measured in the
-  same direction. A flagged pass never has one.
+- Once a line has a new row, the lags that were measured with its old one are forgotten: its own, and
+  the next line's. A flagged pass never has a say in the correction.

@@ -8,7 +8,7 @@ part laws
 
 import ./drift
 import ./events { has_no_readings_after, mark_count, was_off_line_after }
-import ./lag { Lags }
+import ./lag { Lags, Measured }
 import ./pace
 import ./pass { Marks, Pass, is_ground_of, press_before }
 
@@ -50,14 +50,14 @@ pub type Survey {
   line: Size = 0,
   pass: Pass,
 
-  lags: Lags = Lags {},
+  // The lags between rows that haven't been replaced, oldest first.
+  lags: List<Measured> = [],
 
   // Each line's latest good pass, before any shift, to measure the next line's lag against.
   unshifted: Map<Int, List<Int?>> = Map(),
 }
   claim every _, cells in @unshifted { cells.size == @width() }
-  claim if @lags.outward is some(cells) { cells.abs() <= @max_lag }
-  claim if @lags.homeward is some(cells) { cells.abs() <= @max_lag }
+  claim every measured in @lags { measured.cells.abs() <= @max_lag }
   claim every method { @marks == old @marks and @max_lag == old @max_lag }
 
   // Until a pass ends, nothing that the walker does in it affects the rest of the survey.
@@ -89,7 +89,7 @@ export fn Survey.new(marks: [u32], max_lag: u32) -> Survey fails BadMarks {
   }
 
   claim if succeeds {
-    result.pass.events.is_empty() and result.lags == Lags {} and result.unshifted.is_empty()
+    result.pass.events.is_empty() and result.lags.is_empty() and result.unshifted.is_empty()
   }
 
   if marks.size < 2 { fail :fewer_than_two }
@@ -227,7 +227,7 @@ export fn Survey.end_pass(edit self) -> Row fails Repeat {
     unshifted: @unshifted,
   })
 
-  // So lag is measured between two rows that were never moved. It replaces its direction's last.
+  // So lag is measured between two rows that were never moved.
   claim if succeeds {
     if (old @unshifted).get(result.line - 1) is some(previous)
         and lag.find_offset(previous, @unshifted[result.line], @max_lag) is some(offset) {
@@ -237,16 +237,21 @@ export fn Survey.end_pass(edit self) -> Row fails Repeat {
     }
   }
 
+  // It joins the other lags, apart from any that came from an earlier row for this line.
   claim if succeeds {
-    @lags.outward
-        == (if way is :outward { result.lag else old @lags.outward } else { old @lags.outward })
-      and @lags.homeward
-        == (if way is :homeward { result.lag else old @lags.homeward } else { old @lags.homeward })
+    others = (old @lags).filter(other => other.line != old @line and other.line - 1 != old @line)
+    if result.lag is some(cells) {
+      @lags == others + [Measured { line: old @line, cells }]
+    } else {
+      @lags == others
+    }
   }
 
   // Only a homeward row is moved, by just what the latest lags call for, and never too far.
   claim if succeeds {
-    result.shift == if way is :outward { 0 } else { @lags.correction() }
+    outward = @lags.last_where(measured => measured.line % 2 == 0)?.cells
+    homeward = @lags.last_where(measured => measured.line % 2 == 1)?.cells
+    result.shift == if way is :outward { 0 } else { Lags { outward, homeward }.correction() }
   }
 
   claim if succeeds {
@@ -261,12 +266,10 @@ export fn Survey.end_pass(edit self) -> Row fails Repeat {
   baseline = drift.baseline(raw)
   cells = drift.subtract(raw, baseline)
   measured = @measure_lag(cells)
-  if measured is not none {
-    if @direction() is :outward { @lags.outward = measured } else { @lags.homeward = measured }
-  }
+  lag.record(edit @lags, @line, measured)
 
   // Outward rows are never moved, so a wrong estimate can't be passed on from row to row.
-  shift = if @direction() is :outward { 0 } else { @lags.correction() }
+  shift = if @direction() is :outward { 0 } else { lag.latest(@lags).correction() }
   row = Row { line: @line, cells: lag.shifted(cells, shift), baseline, lag: measured, shift }
   @unshifted[@line] = cells
   @line += 1

@@ -4,8 +4,36 @@
 // A distance along a row, in cells. No row is longer than this.
 pub type Offset = Int where -Int(u32.max_value()) <= it <= u32.max_value()
 
+// The lag of `line` against the line before it.
+pub data Measured { line: Size, cells: Offset }
+
+// Records the lag of a new row. Any row that it replaces had a part in its own line's lag and in
+// the next line's, so those are forgotten.
+pub fn record(edit lags: List<Measured>, line: Size, lag: Offset?) {
+  // After two lines in a row that each have a lag, no older one counts.
+  claim if lag is some(cells) { lags.last() == Measured { line, cells } }
+  claim if lag is some(cells) and (old lags).last() is some(before) and before.line + 1 == line {
+    latest(lags)
+      == if line % 2 == 0 {
+        Lags { outward: cells, homeward: before.cells }
+      } else {
+        Lags { outward: before.cells, homeward: cells }
+      }
+  }
+
+  lags.retain(other => other.line != line and other.line - 1 != line)
+  if lag is some(cells) { lags.push(Measured { line, cells }) }
+}
+
 // The latest lag that was measured in each direction.
 pub data Lags { outward: Offset? = none, homeward: Offset? = none }
+
+pub fn latest(lags: [Measured]) -> Lags {
+  Lags {
+    outward: lags.last_where(lag => lag.line % 2 == 0)?.cells,
+    homeward: lags.last_where(lag => lag.line % 2 == 1)?.cells,
+  }
+}
 
 // Returns how far to move a homeward row. A ditch that crosses the lines at a slant adds to the lag
 // in one direction what it takes away in the other, so the mean is the walker's own lag. Moving

@@ -55,6 +55,10 @@ fn Model.add_row(edit self, ground: [Int?]) -> Row {
   median = values.get((values.size - 1) / 2)
   cells: List<Int?> = ground.map(cell => try cell - try median)
   lag = @lag_of(cells)
+  for edit pass in @passes {
+    if pass.line - line is 0 | 1 { pass.lag = none }
+  }
+
   @passes.push(GoodPass { line, cells, lag })
   @line += 1
 
