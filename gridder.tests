@@ -108,6 +108,11 @@ test "a detour outside the marks blanks nothing" {
   expect survey.play("leave 9 rejoin mark 0 1 mark leave").cells == [0, 1]
 }
 
+test "a detour is blank though the walker only pressed rejoin" {
+  var survey = Survey.new([0, 1, 2, 3], 0)
+  expect survey.play("mark 0 mark 9000 rejoin 1 mark 1 mark").cells == [0, none, 1]
+}
+
 test "a mark that is missed on a detour is flagged" {
   var survey = Survey.new([0, 1, 2, 3], 0)
   expect survey.play("mark 0 mark leave rejoin mark") fails :wrong_mark_count(3)
