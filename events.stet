@@ -18,11 +18,12 @@ pub spec fn ends_off_line(events: [Event]) -> Bool {
 }
 
 // Whether the walker was off the line at any time from a mark until the next. Marks count from 1.
+// Rejoining the line shows that they were, even if they never said that they'd left it.
 pub spec fn was_off_line_after(events: [Event], mark: Int) -> Bool {
   claim if mark > mark_count(events) { not result }
 
-  if events.is_empty() { return false }
-  mark_count(events) == mark and ends_off_line(events)
+  last = events.last() else return false
+  mark_count(events) == mark and (ends_off_line(events) or last is :rejoin)
     or was_off_line_after(events[..events.size - 1], mark)
 }
 

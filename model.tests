@@ -24,7 +24,8 @@ fn Model.take_step(edit self, step: Step) -> Outcome {
   for span in 0..marks.size - 1 {
     width = (Int(marks[span + 1]) - marks[span]).abs()
     during = events[presses[span]..presses[span + 1]]
-    if is_off_line_after(events[..presses[span]]) or during.has(:leave) {
+    if is_off_line_after(events[..presses[span]])
+        or during.any(event => event is :leave | :rejoin) {
       ground.grow_by(width, none)
       continue
     }
