@@ -27,6 +27,7 @@
 - Readings before a pass's first mark and after its last are ignored.
 - A detour blanks every span between marks that it touches, since the walker's place is only known at
   a mark. It ends with the pass, if the walker hasn't rejoined the line by then.
+- A rejoin with no leave before it blanks the span that it's pressed in.
 - Of two middle cells, the baseline is the lower. A cell's mean is rounded with halves going up.
 - Lag is in whole cells. It's only reported if the two lines share at least 16 cells, match there far
   better than noise would, and match clearly worse at some other offset. So a slope alone has no lag.

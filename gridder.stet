@@ -137,7 +137,8 @@ export fn Survey.leave_line(edit self) {
   @pass.leave_line()
 }
 
-// Call this when the walker is back on the line. Each pass begins on the line.
+// Call this when the walker is back on the line. Each pass begins on the line. The ground from the
+// last mark to the next stays blank, even if `leave_line` was never called.
 export fn Survey.rejoin_line(edit self) {
   claim @pass.events == old @pass.events + [:rejoin]
   claim not @pass.is_off_line

@@ -69,6 +69,9 @@ pub fn Pass.leave_line(edit self) {
 pub fn Pass.rejoin_line(edit self) {
   @events = proof_only(@events + [:rejoin])
   @is_off_line = false
+
+  // The walker may not have said that they were leaving.
+  if edit @spans.last() is some(span) { span = :skipped }
 }
 
 pub fn Pass.mark_count(self) -> Size { @spans.size }
