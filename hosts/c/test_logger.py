@@ -69,7 +69,7 @@ class LoggerTest(unittest.TestCase):
         self.assertIn("Ignored input line 4,", done.stderr)
 
     def test_noise_in_the_middle_of_a_line_does_not_cut_it_short(self):
-        for line in ["12\x0034", "\x0012", "12\r34", "mark\x00x", "\rmark"]:
+        for line in ["12\x0034", "\x0012", "12\r34", "mark\x00x", "\rmark", "\r34"]:
             with self.subTest(line):
                 log = f"mark\n0\n{line}\n3\nmark\nend\n"
                 done = subprocess.run([LOGGER, "0", "0", "2"], input=log, text=True, capture_output=True)
