@@ -2,6 +2,7 @@
 
 import math
 import os
+import re
 import select
 import subprocess
 import unittest
@@ -75,6 +76,14 @@ class LoggerTest(unittest.TestCase):
                 done = subprocess.run([LOGGER, "0", "0", "2"], input=log, text=True, capture_output=True)
                 self.assertEqual((done.stdout, done.returncode), ("0,0,3\n", 1))
                 self.assertIn("Ignored input line 3,", done.stderr)
+
+    def test_no_stray_byte_in_a_reading_goes_unnoticed(self):
+        """Only a digit, or a sign or padding at the front, can pass for part of a reading."""
+        lines = [b"134"[:at] + bytes([byte]) + b"134"[at:] for at in range(3) for byte in range(256)]
+        lines = [line for line in lines if b"\n" not in line]
+        done = subprocess.run([LOGGER, "0", "0", "2"], input=b"\n".join(lines), capture_output=True)
+        ignored = [lines[int(number) - 1] for number in re.findall(rb"input line (\d+)", done.stderr)]
+        self.assertEqual(ignored, [line for line in lines if not re.fullmatch(rb"[-+ \t]?\d+", line)])
 
     def test_a_pass_that_is_never_ended_is_reported(self):
         done = run("0 0 2", "mark 0 3 mark")
