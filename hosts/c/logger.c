@@ -1,6 +1,7 @@
 // A small logger, with standard input in place of the serial port and the buttons. Each line of
 // input is a reading, or the name of a button. Rows go to standard output as CSV, each as soon as its
 // pass ends, and messages for the walker go to standard error.
+#include <ctype.h>
 #include <errno.h>
 #include <inttypes.h>
 #include <stdio.h>
@@ -10,6 +11,10 @@
 #include "gridder.h"
 
 static bool parse_number(const char *text, long long low, long long high, long long *number) {
+  // An instrument may pad its readings, but strtoll would skip line noise such as \r too.
+  text += strspn(text, " \t");
+  if (isspace((unsigned char)*text)) return false;
+
   char *end;
   errno = 0;
   *number = strtoll(text, &end, 10);
