@@ -78,6 +78,18 @@ test "a wide limit doesn't make a lag out of noise, on the flat or on a slope" {
   expect found <= 1
 }
 
+test "noise seldom gives an offset, though each reading fills four cells" {
+  var rng = random.new(6), found = 0
+  for _ in 0..200 {
+    readings = List.filled_by(60, _ => rng.below(31))
+    previous = row_of(at => readings[at / 4])
+    row = row_of(at => readings[30 + at / 4])
+    if find_offset(previous, row, 12) is not none { found += 1 }
+  }
+
+  expect found <= 4
+}
+
 test "a ditch is found on a noisy slope" {
   on_slope = [50, 47].map(center => row_of(at => 5 * at + max(0, 100 - 25 * (at - center).abs())))
   var rng = random.new(4)
