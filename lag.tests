@@ -1,4 +1,5 @@
 import random
+import ./pace { Reading }
 
 fn row_of(value_at: fn(Int) -> Int) -> List<Int?> { List.filled_by(120, at => some(value_at(at))) }
 
@@ -88,6 +89,48 @@ test "noise seldom gives an offset, though each reading fills four cells" {
   }
 
   expect found <= 4
+}
+
+// Noise from `count` readings, each of which keeps `memory` percent of the one before.
+fn smooth_noise(count: Int, memory: Int, edit rng: random.Rng) -> List<Int?> {
+  var level = 0
+  readings = List.filled_by(count, _ => {
+    level = level * memory / 100 + rng.between(-15, 15)
+    Reading(level)
+  })
+
+  row_of(at => pace.cell_value(readings, 120, at))
+}
+
+fn added(row: [Int?], other: [Int?]) -> List<Int?> {
+  List.filled_by(row.size, at => try row[at] + try other[at])
+}
+
+test "at any pace, and with a sluggish sensor, a ditch gives an offset and noise seldom does" {
+  (count, memory) =
+    each((13, 0), (23, 0), (37, 0), (61, 0), (61, 50), (120, 50), (120, 80), (300, 90))
+  var rng = random.new(7), in_noise = 0, at_ditch = 0
+  for _ in 0..200 {
+    previous = smooth_noise(count, memory, edit rng)
+    row = smooth_noise(count + rng.below(4), memory, edit rng)
+    if find_offset(previous, row, 12) is not none { in_noise += 1 }
+
+    ditches = [50, 53].map(center => row_of(at => max(0, 300 - 60 * (at - center).abs())))
+    if find_offset(added(previous, ditches[0]), added(row, ditches[1]), 12) is some(2..=4) {
+      at_ditch += 1
+    }
+  }
+
+  expect in_noise <= 4 and at_ditch >= 196
+}
+
+test "drift during a pass doesn't hide a ditch" {
+  var rng = random.new(8)
+  for _ in 0..50 {
+    previous = noisy(added(ditch_at(50), row_of(at => at / 8)), edit rng)
+    row = noisy(added(ditch_at(53), row_of(at => -at / 8)), edit rng)
+    expect find_offset(previous, row, 12) is some(2..=4)
+  }
 }
 
 test "a ditch is found on a noisy slope" {
