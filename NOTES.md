@@ -31,6 +31,7 @@
 - Of two middle cells, the baseline is the lower. A cell's mean is rounded with halves going up.
 - Lag is in whole cells. It's only reported if the two lines share at least 16 cells, match there far
   better than noise would, and match clearly worse at some other offset. So a slope alone has no lag.
+  The smoother the noise, as with a fast walker, the better the match has to be.
   Of offsets that match equally well, the nearest is taken.
 - A homeward row is moved by the mean of the latest lag in each direction, rounded toward 0, or by the
   one that is known. Until both are, a slanting ditch is taken for lag, so line 1 can be off by its slant.

@@ -69,7 +69,15 @@ pub fn shifted(cells: [Int?], shift: Offset) -> List<Int?> {
 }
 
 // How well two rows agree when one is slid along the other.
-data Fit { offset: Int, correlation: F64, overlap: F64, variance: F64 }
+data Fit {
+  offset: Int,
+  correlation: F64,
+  overlap: F64,
+  variance: F64,
+
+  // How many times stronger the row's anomalies are than those of the one before.
+  gain: F64,
+}
 
 // How much of the variance the rows don't share. Sliding a slope leaves less of it to compare, and
 // so lowers its correlation, but doesn't change this.
@@ -106,6 +114,8 @@ pub fn find_offset(previous: [Int?], row: [Int?], max_offset: u32) -> Offset? {
     return none
   }
 
+  if not beats_smooth_noise(best, pairs_at(previous, row, best.offset)) { return none }
+
   best.offset
 }
 
@@ -123,6 +133,33 @@ fn is_convincing(best: Fit, fits: [Fit]) -> Bool {
   })
 }
 
+// A fast walker's readings each fill several cells, and a sluggish sensor blurs them too. Such
+// noise matches by chance far more often. What the rows don't share shows how smooth the noise is,
+// and so how many independent cells the overlap is worth (by Bartlett's formula).
+fn beats_smooth_noise(fit: Fit, pairs: [(F64, F64)]) -> Bool {
+  noise = without_slope(pairs.map(((a, b)) => b - fit.gain * a))
+  spread = noise.sum(value => value.powi(2))
+  if spread == 0.0 or fit.correlation >= 1.0 - rounding_error { return true }
+
+  var steps = 0.0
+  for at in 1..noise.size { steps += (noise[at] - noise[at - 1]).powi(2) }
+  smoothness = max(0.0, 1.0 - steps / (2.0 * spread)).powi(2)
+  independent_cells = fit.overlap * (1.0 - smoothness) / (1.0 + smoothness)
+
+  // Fisher's transformation lets a nearly perfect match count, even on a few independent cells.
+  fit.correlation.atanh() >= min_significance / independent_cells.sqrt()
+}
+
+// Subtracts the straight line that fits best, since drift during a pass isn't noise.
+fn without_slope(values: [F64]) -> List<F64> {
+  places = List.filled_by(values.size, at => F64(at) - F64(values.size - 1) / 2.0)
+  mean = values.sum() / F64(values.size)
+  var moment = 0.0
+  for at, value in values { moment += places[at] * value }
+  slope = moment / places.sum(place => place.powi(2))
+  List.filled_by(values.size, at => values[at] - mean - slope * places[at])
+}
+
 // Returns Pearson's correlation over the cells that both rows have, or none if those are too few,
 // or either row is flat there.
 fn fit_at(previous: [Int?], row: [Int?], offset: Int) -> Fit? {
@@ -131,13 +168,7 @@ fn fit_at(previous: [Int?], row: [Int?], offset: Int) -> Fit? {
     fit.offset == offset and shared_cells(previous, row, offset, row.size) >= min_overlap
   }
 
-  var pairs = List<(F64, F64)>()
-  for at in max(0, -offset)..min(row.size, row.size - offset) {
-    invariant pairs.size == shared_cells(previous, row, offset, at)
-
-    if previous[at] is some(a) and row[at + offset] is some(b) { pairs.push((F64(a), F64(b))) }
-  }
-
+  pairs = pairs_at(previous, row, offset)
   if pairs.size < min_overlap { return none }
 
   overlap = F64(pairs.size)
@@ -149,5 +180,20 @@ fn fit_at(previous: [Int?], row: [Int?], offset: Int) -> Fit? {
 
   shared = pairs.sum(((a, b)) => (a - mean_a) * (b - mean_b))
   spread = (spread_a * spread_b).sqrt()
-  Fit { offset, correlation: shared / spread, overlap, variance: spread / overlap }
+  gain = (spread_b / spread_a).sqrt()
+  Fit { offset, correlation: shared / spread, overlap, variance: spread / overlap, gain }
+}
+
+fn pairs_at(previous: [Int?], row: [Int?], offset: Int) -> List<(F64, F64)> {
+  require previous.size == row.size, -row.size <= offset <= row.size
+  claim result.size == shared_cells(previous, row, offset, row.size)
+
+  var pairs = List<(F64, F64)>()
+  for at in max(0, -offset)..min(row.size, row.size - offset) {
+    invariant pairs.size == shared_cells(previous, row, offset, at)
+
+    if previous[at] is some(a) and row[at + offset] is some(b) { pairs.push((F64(a), F64(b))) }
+  }
+
+  pairs
 }

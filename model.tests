@@ -76,7 +76,7 @@ fn Model.add_row(edit self, ground: [Int?]) -> Row {
   Row { line, cells: moved, baseline: median.map(level => Reading(level)), lag, shift }
 }
 
-data Match { lag: Int, overlap: F64, correlation: F64, misfit: F64 }
+data Match { lag: Int, overlap: F64, correlation: F64, misfit: F64, independent: F64 }
 
 // The rows are compared in the order that this one was walked, so a late anomaly has a higher
 // index.
@@ -91,6 +91,7 @@ fn Model.lag_of(self, cells: [Int?]) -> Int? {
   matches = lags.filter_map(lag => match_at(before, row, lag))
   best = try matches.max_by(each => each.correlation)
   beats_noise = best.correlation * best.overlap.sqrt() >= 4.0
+    and best.correlation >= (4.0 / best.independent.sqrt()).tanh()
   beats_another = matches.any(other => {
     (other.misfit / best.misfit - 1.0) * min(best.overlap, other.overlap).sqrt() > 10.0
   })
@@ -118,7 +119,24 @@ fn match_at(before: [Int?], row: [Int?], lag: Int) -> Match? {
     overlap: F64(count),
     correlation: shared / spread,
     misfit: (spread - shared) / F64(count * count),
+    independent: independent_count(
+      pairs.map(((a, b)) => F64(a) / F64(spread_a).sqrt() - F64(b) / F64(spread_b).sqrt())
+    ),
   }
+}
+
+// How many independent values the noise is worth, once its mean and then its slope are taken out.
+fn independent_count(take noise: List<F64>) -> F64 {
+  places = List.filled_by(noise.size, at => at)
+  for shape in [places.map(_ => 1.0), places.map(at => F64(2 * at + 1 - places.size))] {
+    amount = places.sum(at => noise[at] * shape[at]) / shape.sum(value => value * value)
+    noise = places.map(at => noise[at] - amount * shape[at])
+  }
+
+  roughness =
+    places[1..].sum(at => (noise[at] - noise[at - 1]).powi(2)) / noise.sum(value => value * value)
+  memory = 1.0 - min(roughness, 2.0) / 2.0
+  F64(noise.size) * (2.0 / (1.0 + memory * memory) - 1.0)
 }
 
 type MarkCount = Int where 2 <= it <= 4
