@@ -53,6 +53,19 @@ test "of evenly spaced furrows, the nearest gives the offset" {
   expect find_offset(previous, row, 12) == offset
 }
 
+test "noise doesn't match a furrow with its neighbor" {
+  furrows = [0, 2].map(offset => row_of(at => if at % 8 == offset { 200 } else { 0 }))
+  var rng = random.new(9)
+  for _ in 0..20 {
+    expect find_offset(noisy(furrows[0], edit rng), noisy(furrows[1], edit rng), 12) == 2
+  }
+}
+
+test "a horseshoe isn't matched with a ditch" {
+  horseshoe = row_of(at => max(0, 1500 - 500 * (at - 60).abs()))
+  expect find_offset(ditch_at(50), added(ditch_at(52), horseshoe), 12) is none
+}
+
 test "noise alone seldom gives an offset, on the flat or on a slope" {
   slope = each(0, 5)
   ground = row_of(at => slope * at)
