@@ -61,6 +61,31 @@ test "noise doesn't match a furrow with its neighbor" {
   }
 }
 
+test "a wider limit finds the same offset, for any ditches and furrows" {
+  var rng = random.new(each(0..100))
+  spacing = rng.between(12, 40)
+  furrow = 150 * rng.below(2)
+  centers =
+    List.filled_by(rng.below(3) + if furrow == 0 { 1 } else { 0 }, _ => rng.between(15, 105))
+  offset = rng.between(-4, 4)
+  rows = [0, offset].map(moved => row_of(at => {
+    ditches = centers.sum(center => max(0, 150 - 50 * (at - moved - center).abs()))
+    ditches + if (at - moved).floor_mod(spacing) < 2 { furrow } else { 0 }
+  }))
+
+  (previous, row) = (noisy(rows[0], edit rng), noisy(rows[1], edit rng))
+  for limit in [u32(5), 12, 30, 200] { expect find_offset(previous, row, limit) == offset }
+}
+
+test "a ditch among furrows gives its offset, though some furrow is nearer" {
+  offset = each(-12..=12)
+  rows = [0, offset].map(
+    moved => added(ditch_at(50 + moved), row_of(at => 25 * ((at - moved).floor_mod(8) - 4).abs()))
+  )
+  var rng = random.new(10)
+  expect find_offset(noisy(rows[0], edit rng), noisy(rows[1], edit rng), 12) == offset
+}
+
 test "a horseshoe isn't matched with a ditch" {
   horseshoe = row_of(at => max(0, 1500 - 500 * (at - 60).abs()))
   expect find_offset(ditch_at(50), added(ditch_at(52), horseshoe), 12) is none

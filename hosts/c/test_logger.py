@@ -131,6 +131,13 @@ class FieldTest(unittest.TestCase):
                     self.assertEqual([cell == "" for cell in row[5:]], pond[5:])
                 self.assertLess(self.error(rows), self.error(self.survey(0, seed)) / 2)
 
+    def test_a_wide_max_lag_does_not_spoil_the_map(self):
+        for seed in range(10):
+            narrow = self.error(self.survey(6, seed))
+            for max_lag in [12, 30, 60, 200]:
+                with self.subTest(seed=seed, max_lag=max_lag):
+                    self.assertLess(self.error(self.survey(max_lag, seed)), 1.1 * narrow)
+
     def test_a_huge_field(self):
         """A million readings, on 200 lines of 2,000 cells."""
         readings = [str(max(0, 90 - abs(step % 500 - 240))) for step in range(5000)]
