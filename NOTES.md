@@ -32,7 +32,8 @@
 - Lag is in whole cells. It's only reported if the two lines share at least 16 cells, match there far
   better than noise would, and match clearly worse at some other offset. So a slope alone has no lag.
   The smoother the noise, as with a fast walker, the better the match has to be.
-  Of offsets that match equally well, the nearest is taken.
+- If anomalies can be paired up in several ways, the nearest is taken, unless a further one fits
+  clearly better and lines up more. Lines have no lag if one is over 4 times as strong as the other.
 - A homeward row is moved by the mean of the latest lag in each direction, rounded toward 0, or by the
   one that is known. Until both are, a slanting ditch is taken for lag, so line 1 can be off by its slant.
 - Even lines are walked outward and odd ones homeward, also after `go_to_line`. Walking a line again

@@ -69,7 +69,6 @@ out of memory ends the process, unless the call is inside `gridder_TRY`.
 
 Lag is found by correlating each pass with the line before it. Outward rows stay put, and homeward
 rows are moved to fit, which leaves that many cells blank at one end and beside each obstacle.
-Keep `max_lag` well under the distance between ditches, or one may be matched with its neighbor.
 NOTES.md has the details, and the choices that the spec left open.
 
 ## What's proved

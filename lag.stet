@@ -83,6 +83,27 @@ data Fit {
 // so lowers its correlation, but doesn't change this.
 fn Fit.misfit(self) -> F64 { (1.0 - @correlation) * @variance }
 
+// How much of the two rows' anomalies is lined up.
+fn Fit.matched(self) -> F64 { @correlation * @variance * @overlap }
+
+// Whether the rows could be showing the same anomalies.
+fn Fit.is_plausible(self) -> Bool {
+  @correlation >= min_significance / @overlap.sqrt() and 1.0 / max_gain <= @gain <= max_gain
+}
+
+// By about what fraction chance alone makes two fits differ.
+fn Fit.noise(self, other: Fit) -> F64 { 1.0 / min(@overlap, other.overlap).sqrt() }
+
+fn Fit.is_clearly_worse(self, than: Fit) -> Bool {
+  @correlation < 1.0 - rounding_error
+    and @misfit() > than.misfit() * (1.0 + min_contrast * @noise(than))
+}
+
+// To fit better isn't enough, since one ditch alone fits almost any other.
+fn Fit.beats(self, other: Fit) -> Bool {
+  other.is_clearly_worse(self) and @matched() > other.matched() * (1.0 + @noise(other))
+}
+
 // Rows of pure noise correlate by about 1 / sqrt(overlap). A fit has to be this many times that.
 const min_significance = 4.0
 
@@ -92,6 +113,10 @@ const min_overlap = 16
 // On a steady slope every offset fits well. So the best has to beat another by this many times
 // what noise would do. On a noisy slope, chance alone puts about 6 between the best and the worst.
 const min_contrast = 10.0
+
+// A ditch is about as strong on one line as on the next. A horseshoe has its shape, but not its
+// size.
+const max_gain = 4.0
 
 const rounding_error = 1e-9
 
@@ -109,11 +134,9 @@ pub fn find_offset(previous: [Int?], row: [Int?], max_offset: u32) -> Offset? {
     if fit_at(previous, row, offset) is some(fit) { fits.push(fit) }
   }
 
-  best = try fits.max_by(fit => (fit.correlation, -F64(fit.offset).abs()))
-  if not -Int(max_offset) <= best.offset <= max_offset or not is_convincing(best, fits) {
-    return none
-  }
-
+  best = try nearest_good_peak(fits)
+  if not -Int(max_offset) <= best.offset <= max_offset { return none }
+  if not fits.any(other => other.is_clearly_worse(best)) { return none }
   if not beats_smooth_noise(best, pairs_at(previous, row, best.offset)) { return none }
 
   best.offset
@@ -125,12 +148,29 @@ spec fn shared_cells(previous: [Int?], row: [Int?], offset: Int, end: Int) -> In
     .count(at => previous.get(at) is some(some(_)) and row.get(at + offset) is some(some(_)))
 }
 
-fn is_convincing(best: Fit, fits: [Fit]) -> Bool {
-  best.correlation >= min_significance / best.overlap.sqrt() and fits.any(other => {
-    noise = 1.0 / min(best.overlap, other.overlap).sqrt()
-    other.correlation < 1.0 - rounding_error
-      and other.misfit() > best.misfit() * (1.0 + min_contrast * noise)
-  })
+// Each way of pairing up the anomalies gives a peak. Lags are small, so this returns the nearest
+// that no other beats.
+fn nearest_good_peak(fits: [Fit]) -> Fit? {
+  claim if result is some(peak) { fits.any(fit => fit.offset == peak.offset) }
+
+  var peaks = List<Fit>()
+  for at, fit in fits {
+    if fit.is_plausible() and is_peak(fit, fits[..at], fits[at + 1..]) { peaks.push(fit) }
+  }
+
+  good = peaks.filter(peak => not peaks.any(other => other.beats(peak)))
+  good.min_by(peak => (F64(peak.offset).abs(), -peak.correlation))
+}
+
+// On each side of a peak, the fits get clearly worse before any is better. A ripple of noise on its
+// flank isn't another.
+fn is_peak(fit: Fit, before: [Fit], after: [Fit]) -> Bool {
+  left =
+    before.last_where(other => other.correlation > fit.correlation or other.is_clearly_worse(fit))
+  right =
+    after.first_where(other => other.correlation > fit.correlation or other.is_clearly_worse(fit))
+  not (left is some(other) and other.correlation > fit.correlation)
+    and not (right is some(other) and other.correlation > fit.correlation)
 }
 
 // A fast walker's readings each fill several cells, and a sluggish sensor blurs them too. Such

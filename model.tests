@@ -76,7 +76,15 @@ fn Model.add_row(edit self, ground: [Int?]) -> Row {
   Row { line, cells: moved, baseline: median.map(level => Reading(level)), lag, shift }
 }
 
-data Match { lag: Int, overlap: F64, correlation: F64, misfit: F64, independent: F64 }
+data Match {
+  lag: Int,
+  overlap: F64,
+  correlation: F64,
+  misfit: F64,
+  lined_up: F64,
+  is_alike: Bool,
+  independent: F64,
+}
 
 // The rows are compared in the order that this one was walked, so a late anomaly has a higher
 // index.
@@ -89,14 +97,28 @@ fn Model.lag_of(self, cells: [Int?]) -> Int? {
 
   lags = List.filled_by(2 * @max_lag + 3, index => index - @max_lag - 1)
   matches = lags.filter_map(lag => match_at(before, row, lag))
-  best = try matches.max_by(each => each.correlation)
-  beats_noise = best.correlation * best.overlap.sqrt() >= 4.0
-    and best.correlation >= (4.0 / best.independent.sqrt()).tanh()
-  beats_another = matches.any(other => {
-    (other.misfit / best.misfit - 1.0) * min(best.overlap, other.overlap).sqrt() > 10.0
+  peaks = matches.filter(peak => {
+    peak.is_alike and peak.correlation * peak.overlap.sqrt() >= 4.0 and matches.all(other => {
+      other.correlation <= peak.correlation
+        or matches.any(
+          dip => (dip.lag - peak.lag) * (dip.lag - other.lag) < 0 and is_worse(dip, peak)
+        )
+    })
   })
 
+  nearest_first = peaks.sorted_by(peak => (peak.lag.abs(), -peak.correlation))
+  best = try nearest_first.first_where(peak => peaks.all(other => {
+    not is_worse(peak, other)
+      or (other.lined_up / peak.lined_up - 1.0) * min(peak.overlap, other.overlap).sqrt() <= 1.0
+  }))
+
+  beats_noise = best.correlation >= (4.0 / best.independent.sqrt()).tanh()
+  beats_another = matches.any(other => is_worse(other, best))
   if best.lag.abs() <= @max_lag and beats_noise and beats_another { best.lag } else { none }
+}
+
+fn is_worse(a: Match, b: Match) -> Bool {
+  (a.misfit / b.misfit - 1.0) * min(a.overlap, b.overlap).sqrt() > 10.0
 }
 
 // Unlike the library's, these sums are exact.
@@ -119,6 +141,8 @@ fn match_at(before: [Int?], row: [Int?], lag: Int) -> Match? {
     overlap: F64(count),
     correlation: shared / spread,
     misfit: (spread - shared) / F64(count * count),
+    lined_up: shared / F64(count),
+    is_alike: max(spread_a, spread_b) <= 16 * min(spread_a, spread_b),
     independent: independent_count(
       pairs.map(((a, b)) => F64(a) / F64(spread_a).sqrt() - F64(b) / F64(spread_b).sqrt())
     ),
