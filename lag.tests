@@ -180,6 +180,12 @@ test "a ditch is found on a noisy slope" {
   }
 }
 
+test "a nail at the end of one row doesn't pull the offset" {
+  var row = ditch_at(51)
+  row[1] = 350
+  expect find_offset(ditch_at(50), row, 6) == 1
+}
+
 test "blanks are left out of the comparison" {
   var previous = ditch_at(50), row = ditch_at(52)
   for at in 10..30 { (previous[at], row[at + 5]) = (none, none) }
