@@ -186,6 +186,19 @@ test "a nail at the end of one row doesn't pull the offset" {
   expect find_offset(ditch_at(50), row, 6) == 1
 }
 
+test "a nail away from the ditch never changes the offset, at an end or beside a blank" {
+  offset = each(-4..=4)
+  (with_nail, with_blank) = (each(0, 1), each(0, 1))
+  for nail in 0..120 {
+    if 35 <= nail <= 65 { continue }
+
+    var rows = [ditch_at(50), ditch_at(50 + offset)]
+    rows[with_nail][nail] = 350
+    for at in 80..90 { rows[with_blank][at] = none }
+    expect find_offset(rows[0], rows[1], 6) == offset
+  }
+}
+
 test "blanks are left out of the comparison" {
   var previous = ditch_at(50), row = ditch_at(52)
   for at in 10..30 { (previous[at], row[at + 5]) = (none, none) }
