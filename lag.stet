@@ -127,6 +127,35 @@ pub fn find_offset(previous: [Int?], row: [Int?], max_offset: u32) -> Offset? {
   claim if result is some(offset) { offset.abs() <= max_offset }
   claim if result is some(offset) { shared_cells(previous, row, offset, row.size) >= 16 }
 
+  // An offset can win just by sliding a nail off the end, or behind a blank. So search again on
+  // only the cells that it compared, and take whichever of the two lines up more.
+  first = try best_fit(previous, row, max_offset)
+  second = try best_fit(
+    met_by(previous, row, first.offset),
+    met_by(row, previous, -first.offset),
+    max_offset,
+  )
+  if fit_at(previous, row, second.offset) is some(fit) and fit.matched() > first.matched() {
+    second.offset
+  } else {
+    first.offset
+  }
+}
+
+// Blanks each cell that has no value `offset` cells further along in `other`.
+fn met_by(cells: [Int?], other: [Int?], offset: Offset) -> List<Int?> {
+  List.filled_by(cells.size, at => {
+    if other.get(at + offset) is some(some(_)) { cells[at] } else { none }
+  })
+}
+
+fn best_fit(previous: [Int?], row: [Int?], max_offset: u32) -> Fit? {
+  require previous.size == row.size
+  claim if result is some(fit) {
+    fit.offset.abs() <= min(Int(max_offset), row.size)
+      and shared_cells(previous, row, fit.offset, row.size) >= min_overlap
+  }
+
   // Looking one cell too far tells a fit at the limit from one that is still improving there.
   reach = min(Int(max_offset) + 1, row.size)
   var fits = List<Fit>()
@@ -139,7 +168,7 @@ pub fn find_offset(previous: [Int?], row: [Int?], max_offset: u32) -> Offset? {
   if not fits.any(other => other.is_clearly_worse(best)) { return none }
   if not beats_smooth_noise(best, pairs_at(previous, row, best.offset)) { return none }
 
-  best.offset
+  best
 }
 
 // Counts the cells of `previous`, before `end`, that have a value and meet one in `row`.

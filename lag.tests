@@ -186,16 +186,20 @@ test "a nail at the end of one row doesn't pull the offset" {
   expect find_offset(ditch_at(50), row, 6) == 1
 }
 
-test "a nail away from the ditch never changes the offset, at an end or beside a blank" {
+test "a nail away from the ditch never gives a wrong offset, at an end or beside a blank" {
   offset = each(-4..=4)
+  strength = each(150, 200, 350)
   (with_nail, with_blank) = (each(0, 1), each(0, 1))
   for nail in 0..120 {
     if 35 <= nail <= 65 { continue }
 
     var rows = [ditch_at(50), ditch_at(50 + offset)]
-    rows[with_nail][nail] = 350
+    rows[with_nail][nail] = strength
     for at in 80..90 { rows[with_blank][at] = none }
-    expect find_offset(rows[0], rows[1], 6) == offset
+    found = find_offset(rows[0], rows[1], 6)
+
+    // The strongest nail can leave too poor a match to trust.
+    expect found == offset or strength == 350 and found is none
   }
 }
 

@@ -95,6 +95,20 @@ fn Model.lag_of(self, cells: [Int?]) -> Int? {
     row.reverse()
   }
 
+  first = try @choose(before, row)
+  var cut_before = copy before, cut_row = copy row
+  for at in -row.size..2 * row.size {
+    if before.get(at) is some(some(_)) and row.get(at + first) is some(some(_)) { continue }
+
+    if edit cut_before.get(at) is some(cell) { cell = none }
+    if edit cut_row.get(at + first) is some(cell) { cell = none }
+  }
+
+  second = try @choose(cut_before, cut_row)
+  [first, second].filter_map(lag => match_at(before, row, lag)).max_by(each => each.lined_up)?.lag
+}
+
+fn Model.choose(self, before: [Int?], row: [Int?]) -> Int? {
   lags = List.filled_by(2 * @max_lag + 3, index => index - @max_lag - 1)
   matches = lags.filter_map(lag => match_at(before, row, lag))
   peaks = matches.filter(peak => {
