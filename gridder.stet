@@ -84,6 +84,14 @@ export fn Survey.new(marks: [u32], max_lag: u32) -> Survey fails BadMarks {
     == (marks.size >= 2
       and marks[0] == 0
       and every end in 1..marks.size { marks[end - 1] < marks[end] })
+  claim if marks.size < 2 {
+    fails :fewer_than_two
+  } else if marks[0] != 0 {
+    fails :first_not_zero
+  } else {
+    succeeds or fails :not_rising
+  }
+
   claim if succeeds {
     result.marks == marks and result.max_lag == max_lag and result.line == 0
   }
@@ -102,15 +110,25 @@ export fn Survey.new(marks: [u32], max_lag: u32) -> Survey fails BadMarks {
 }
 
 // Returns the line that is being walked, or is to be walked next.
-export fn Survey.current_line(self) -> Int { @line }
+export fn Survey.current_line(self) -> Int {
+  claim result == @line
+
+  @line
+}
 
 // Returns the way that the current line has to be walked.
 export fn Survey.direction(self) -> Direction {
+  claim (result is :outward) == (@line % 2 == 0)
+
   if @line % 2 == 0 { :outward } else { :homeward }
 }
 
 // Returns how many marks have been pressed in this pass so far.
-export fn Survey.marks_pressed(self) -> Int { @pass.mark_count() }
+export fn Survey.marks_pressed(self) -> Int {
+  claim result == mark_count(@pass.events)
+
+  @pass.mark_count()
+}
 
 // Call this for each reading. The instrument has to give them at a steady rate.
 export fn Survey.add_reading(edit self, reading: Reading) {
