@@ -10,8 +10,9 @@ pub data Measured { line: Size, cells: Offset }
 // Records the lag of a new row. Any row that it replaces had a part in its own line's lag and in
 // the next line's, so those are forgotten.
 pub fn record(edit lags: List<Measured>, line: Size, lag: Offset?) {
-  // After two lines in a row that each have a lag, no older one counts.
   claim if lag is some(cells) { lags.last() == Measured { line, cells } }
+
+  // After two lines in a row that each have a lag, no older one counts.
   claim if lag is some(cells) and (old lags).last() is some(before) and before.line + 1 == line {
     latest(lags)
       == if line % 2 == 0 {
@@ -94,6 +95,8 @@ fn Fit.is_plausible(self) -> Bool {
 // By about what fraction chance alone makes two fits differ.
 fn Fit.noise(self, other: Fit) -> F64 { 1.0 / min(@overlap, other.overlap).sqrt() }
 
+fn Fit.is_better(self, than: Fit) -> Bool { @correlation > than.correlation }
+
 fn Fit.is_clearly_worse(self, than: Fit) -> Bool {
   @correlation < 1.0 - rounding_error
     and @misfit() > than.misfit() * (1.0 + min_contrast * @noise(than))
@@ -149,6 +152,7 @@ fn met_by(cells: [Int?], other: [Int?], offset: Offset) -> List<Int?> {
   })
 }
 
+// Returns none unless the fit is within the limit, and neither a slope nor noise could explain it.
 fn best_fit(previous: [Int?], row: [Int?], max_offset: u32) -> Fit? {
   require previous.size == row.size
   claim if result is some(fit) {
@@ -194,12 +198,10 @@ fn nearest_good_peak(fits: [Fit]) -> Fit? {
 // On each side of a peak, the fits get clearly worse before any is better. A ripple of noise on its
 // flank isn't another.
 fn is_peak(fit: Fit, before: [Fit], after: [Fit]) -> Bool {
-  left =
-    before.last_where(other => other.correlation > fit.correlation or other.is_clearly_worse(fit))
-  right =
-    after.first_where(other => other.correlation > fit.correlation or other.is_clearly_worse(fit))
-  not (left is some(other) and other.correlation > fit.correlation)
-    and not (right is some(other) and other.correlation > fit.correlation)
+  left = before.last_where(other => other.is_better(fit) or other.is_clearly_worse(fit))
+  right = after.first_where(other => other.is_better(fit) or other.is_clearly_worse(fit))
+  not (left is some(other) and other.is_better(fit))
+    and not (right is some(other) and other.is_better(fit))
 }
 
 // A fast walker's readings each fill several cells, and a sluggish sensor blurs them too. Such
