@@ -4,6 +4,8 @@
 - **What does the walker do after a flagged pass?** We assume that they go back to the start of the
   same line and walk it the same way. If they'd rather carry on and come back later, the logger has
   to say so with `go_to_line`, since nothing in the readings shows which line is being walked.
+  A walker who misses the flag and carries on gets every later row mirrored, and one line early. The
+  alternative is to move on after a flag, so that it's the repeat that needs `go_to_line`.
 - **Which buttons are there?** The spec names only the one for marks. Counting marks needs an
   end-of-pass button too, and obstacles need one for leaving the line and one for rejoining it.
 - **Should the lag be corrected, or only reported?** We do both. Outward rows stay where they were
@@ -11,6 +13,16 @@
   one pass. A `max_lag` of 0 moves nothing.
 - **Is a baseline one level for the whole pass?** We assume so. Drift during one pass stays in its
   row, and a ditch that runs along more than half of a line is taken for that line's baseline.
+- **Should one lag be able to move a row?** It can, since only the latest each way is used. Nails on
+  neighboring lines look like a narrow ditch, and smooth noise still matches now and then. Such a
+  false lag moves homeward rows until the next is measured. The median of several would outvote it,
+  but would be slower to follow a new walker, and a row would depend on more than three passes.
+- **Should a lag in just one direction be corrected?** It is, so a slanting ditch is taken for lag.
+  That's usually only on line 1, but it's on every homeward line if the slant puts the other
+  direction's lag beyond `max_lag`. The alternative is to move nothing until both are known.
+- **Should lost input flag a pass?** It doesn't. A rejoin with no leave blanks its own span, though the
+  detour may have begun in an earlier one. The logger reports a garbled line and saves the row, with
+  that span's other readings spread over the gap. Flagging either would cost a walk each time.
 - **Should a pass be flagged for an odd pace?** It isn't. So a missed press and an extra one in the
   same pass cancel out unnoticed, unless the extra one came with no reading since the last.
 
@@ -22,12 +34,12 @@
 4. A pass with the wrong number of marks is flagged, and changes nothing about any later row.
 5. The instrument's level drifting from one pass to the next doesn't show in the map.
 6. Correcting lag never moves a row further than I allowed, and errors don't add up across the field.
+   A pass that I've walked again moves no row after that.
 
 ## Other rules
 - Readings before a pass's first mark and after its last are ignored.
 - A detour blanks every span between marks that it touches, since the walker's place is only known at
   a mark. It ends with the pass, if the walker hasn't rejoined the line by then.
-- A rejoin with no leave before it blanks the span that it's pressed in.
 - Of two middle cells, the baseline is the lower. A cell's mean is rounded with halves going up.
 - Lag is in whole cells. It's only reported if the two lines share at least 16 cells, match there far
   better than noise would, and match clearly worse at some other offset. So a slope alone has no lag.
@@ -35,7 +47,7 @@
 - If anomalies can be paired up in several ways, the nearest is taken, unless a further one fits
   clearly better and lines up more. Lines have no lag if one is over 4 times as strong as the other.
 - A homeward row is moved by the mean of the latest lag in each direction, rounded toward 0, or by the
-  one that is known. Until both are, a slanting ditch is taken for lag, so line 1 can be off by its slant.
+  one that is known.
 - Even lines are walked outward and odd ones homeward, also after `go_to_line`. Walking a line again
   doesn't change the rows that other lines have already given.
 - Once a line has a new row, the lags that were measured with its old one are forgotten: its own, and

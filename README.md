@@ -11,7 +11,7 @@ cc -O2 -iquote dist/c hosts/c/logger.c dist/c/gridder_rt.c dist/c/libgridder.a -
 ```
 The logger's arguments are the largest lag and then the marks, all in cells. Each line of its input
 is a reading, `mark`, `leave`, `rejoin`, `end` or `line N`. It prints each row as CSV, after its line
-number, and exits with 1 if any input was garbled or a pass was left unfinished.
+number, and exits with 1 if any input was garbled or the last pass was left unfinished.
 ```sh
 printf '%s\n' mark 50 52 mark 90 90 50 50 mark end  mark 20 60 mark leave 7 rejoin mark end |
   dist/logger 0 0 2 4 2>/dev/null
@@ -69,6 +69,8 @@ out of memory ends the process, unless the call is inside `gridder_TRY`.
 
 Lag is found by correlating each pass with the line before it. Outward rows stay put, and homeward
 rows are moved to fit, which leaves that many cells blank at one end and beside each obstacle.
+Set `max_lag` to cover the lag, plus how far a slanting ditch moves from one line to the next. Much
+wider, and an anomaly is now and then matched with a different one that looks like it.
 NOTES.md has the details, and the choices that the spec left open.
 
 ## What's proved
@@ -78,9 +80,9 @@ rules in NOTES.md.
 2. Every row runs from the first mark to the last. Before the baseline and the lag are corrected, each
    cell is the weighted mean of its share of what was read between its two marks, rounded to a whole
    number. So it lies between the lowest and the highest of those readings.
-3. Ground between two marks stays blank if the walker was off the line for any of it, however the row
-   is moved, and nothing that was read there is used. Any other cell has a value, unless the move
-   would fetch it from a blank or from off the row.
+3. Ground between two marks stays blank if the presses show that the walker was off the line for any
+   of it, however the row is moved, and nothing that was read there is used. Any other cell has a
+   value, unless the move would fetch it from a blank or from off the row.
 4. A pass is flagged exactly when it has the wrong number of marks, or a walked span with no readings,
    and the reason gives that number or the first such span. It then leaves the survey as it was before
    that pass.
@@ -89,10 +91,16 @@ rules in NOTES.md.
 6. An outward row is never moved, and depends on its own pass alone. A homeward row is moved by the
    mean of the latest lag in each direction, and by no more than `max_lag`.
    - A lag is measured between the unmoved rows of neighboring lines, which share 16 cells or more.
-   - A good pass changes only its own line's row and its own direction's lag, and moves on a line.
-     `go_to_line` forgets the pass in progress and sets the line, and changes nothing else.
+   - A good pass replaces its own line's row, drops the lags that were measured with the old one, adds
+     its own and moves on a line. `go_to_line` forgets the pass in progress and sets the line. Neither
+     changes anything else.
+   - A line that's walked again straight away gives the row, and leaves the lags, that it would have
+     if the first pass had never been walked.
    - Errors don't add up. If three lines are walked in a row and the last two have a lag, the third's
      row doesn't depend on anything before those three passes. Until then, an older lag is still used.
+
+`current_line`, `direction` and `marks_pressed` give the line, the direction and the count that
+`end_pass` would use.
 
 No index is out of range and no sum overflows, apart from counts that would take centuries to.
 
@@ -107,8 +115,10 @@ since a build proves nothing.
 
 ## What's only tested
 - Whether two lines have a lag, and what it is. The proofs would hold if none were ever found, or a
-  wrong one within `max_lag`. The search is tried on simulated ditches, slopes and noise, and so is
-  that correcting lag improves the map. Neither has been tried on a real survey yet.
+  wrong one within `max_lag`. The search is tried on simulated ditches, furrows, slopes, iron, and
+  rough and smooth noise, and so is that correcting lag improves the map. Neither has been tried on a
+  real survey yet. NOTES.md says what can still give a false lag.
+- That a replaced pass changes no later row when other lines were walked before its repeat.
 - That search within a whole survey, which is compared with a slow model on made-up fields that have
   detours, uneven marks, flagged passes and lines walked again. The model has the same thresholds, so
   it can't show that they're well chosen.
