@@ -34,7 +34,7 @@
 4. A pass with the wrong number of marks is flagged, and changes nothing about any later row.
 5. The instrument's level drifting from one pass to the next doesn't show in the map.
 6. Correcting lag never moves a row further than I allowed, and errors don't add up across the field.
-   A pass that I've walked again moves no row after that.
+   Once I've replaced a bad pass, it has no effect on any row that follows.
 
 ## Other rules
 - Readings before a pass's first mark and after its last are ignored.
