@@ -11,6 +11,13 @@ pub data Measured { line: Size, cells: Offset }
 // the next line's, so those are forgotten.
 pub fn record(edit lags: List<Measured>, line: Size, lag: Offset?) {
   claim if lag is some(cells) { lags.last() == Measured { line, cells } }
+  claim if lag is some(cells) {
+    lags == apart_from(old lags, line) + [Measured { line, cells }]
+  } else {
+    lags == apart_from(old lags, line)
+  }
+
+  claim apart_from(lags, line) == apart_from(old lags, line)
 
   // After two lines in a row that each have a lag, no older one counts.
   claim if lag is some(cells) and (old lags).last() is some(before) and before.line + 1 == line {
@@ -24,6 +31,10 @@ pub fn record(edit lags: List<Measured>, line: Size, lag: Offset?) {
 
   lags.retain(other => other.line != line and other.line - 1 != line)
   if lag is some(cells) { lags.push(Measured { line, cells }) }
+}
+
+spec fn apart_from(lags: [Measured], line: Int) -> [Measured] {
+  lags.filter(other => other.line != line and other.line - 1 != line)
 }
 
 // The latest lag that was measured in each direction.
