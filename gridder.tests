@@ -71,6 +71,16 @@ test "a pass with the wrong number of marks is flagged, and its repeat takes its
   expect row.line == 1 and row.cells == [0, 5]
 }
 
+test "carrying on after a flag gives no rows" {
+  var survey = Survey.new([0, 2, 4], 0)
+  expect survey.play("mark 90 0 mark 0 0 mark").cells == [90, 0, 0, 0]
+  expect survey.play("mark 0 0 0 0 mark") fails :wrong_mark_count(2)
+
+  // These are lines 2 and 3.
+  expect survey.play("mark 90 0 mark 0 0 mark") fails _
+  expect survey.play("mark 0 0 mark 0 90 mark") fails _
+}
+
 test "a double press is flagged even if a missed one makes the count right" {
   var survey = Survey.new([0, 1, 2], 0)
   expect survey.walk([[], [1, 2]]) fails :no_readings_after_mark(1)
