@@ -21,6 +21,31 @@ fn outward_row_ignores_the_past(take a: Survey, take b: Survey, pass: Pass) -> B
   row_for(edit a, pass)?.cells == row_for(edit b, pass)?.cells
 }
 
+// After a flag, no pass gives a row until the walker chooses a line, however many they walk. The
+// survey is then just as if none of them had been walked, and so is every later row.
+fn flag_stops_rows_and_leaves_no_trace(
+  take survey: Survey,
+  flagged: Pass,
+  later: [Pass],
+  line: u32,
+) -> ProofOnly<Bool> {
+  claim result
+
+  var untouched = copy survey
+  if row_for(edit survey, flagged) is not none { return proof_only(true) }
+
+  spec after_flag = survey
+  for pass in later {
+    invariant identical(survey, after_flag)
+
+    if row_for(edit survey, pass) is not none { return proof_only(false) }
+  }
+
+  survey.go_to_line(line)
+  untouched.go_to_line(line)
+  proof_only(identical(survey, untouched))
+}
+
 // A pass that's walked again straight away might as well never have been walked.
 fn replaced_pass_leaves_no_trace(take survey: Survey, line: u32, bad: Pass, good: Pass) -> Bool {
   claim result

@@ -45,6 +45,23 @@ test "without the flagged passes, every row is the same" (seed: u32) {
   }
 }
 
+// This walker keeps their own count of the lines, and doesn't ask the survey.
+test "a row is for the line that was walked, though the walker misses flags" (seed: u32) {
+  var field = Field.new(seed), rng = random.new(seed), line = 0
+  var survey = Survey.new(field.marks, field.max_lag)
+  for _ in 0..16 {
+    step = field.next_step(line)
+    outcome = take_step(edit survey, step)
+    if outcome is :row(row) { expect row.line == line }
+
+    line = if step.go_to is some(chosen) { Int(chosen) } else { line + 1 }
+    if outcome is :repeat(_) and rng.chance(0.5) {
+      line -= rng.below(2)
+      survey.go_to_line(u32(line))
+    }
+  }
+}
+
 test "what is read on a detour changes nothing" (seed: u32, stray: Reading) {
   (fresh, log) = walk_field(seed)
   var survey = fresh
