@@ -1,11 +1,6 @@
 # Notes
 
 ## Open questions about the spec
-- **What does the walker do after a flagged pass?** We assume that they go back to the start of the
-  same line and walk it the same way. If they'd rather carry on and come back later, the logger has
-  to say so with `go_to_line`, since nothing in the readings shows which line is being walked.
-  A walker who misses the flag and carries on gets every later row mirrored, and one line early. The
-  alternative is to move on after a flag, so that it's the repeat that needs `go_to_line`.
 - **Which buttons are there?** The spec names only the one for marks. Counting marks needs an
   end-of-pass button too, and obstacles need one for leaving the line and one for rejoining it.
 - **Should the lag be corrected, or only reported?** We do both. Outward rows stay where they were
@@ -31,13 +26,17 @@
 2. Every row runs the same way, and what I read between two marks lands between those marks,
    however fast I walked, apart from the lag correction.
 3. Ground that I skipped stays blank, and nothing that I read on the detour gets into the map.
-4. A pass with the wrong number of marks is flagged, and changes nothing about any later row.
+4. A pass with the wrong number of marks is flagged. After any flagged pass, I get no row until I've
+   chosen a line. Once I have, every row is what it would have been if the flagged and refused passes
+   had never been walked.
 5. The instrument's level drifting from one pass to the next doesn't show in the map.
 6. Correcting lag never moves a row further than I allowed, and errors don't add up across the field.
    Once I've replaced a bad pass, it has no effect on any row that follows.
 
 ## Other rules
 - Readings before a pass's first mark and after its last are ignored.
+- During a wait, "no line was chosen" comes before any other reason, and the current line and
+  direction are those of the flagged pass.
 - A detour blanks every span between marks that it touches, since the walker's place is only known at
   a mark. It ends with the pass, if the walker hasn't rejoined the line by then.
 - Of two middle cells, the baseline is the lower. A cell's mean is rounded with halves going up.

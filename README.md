@@ -28,8 +28,9 @@ python3 hosts/c/simulated_field.py | dist/logger 12 0 40 80 120 > dist/map.csv
   and the last, and then **end**. Keep a steady pace from one mark to the next.
 - At an obstacle, press **leave**, go around it, and press **rejoin**. Still press **mark** as you
   draw level with each mark. The map stays blank from the mark before the detour to the mark after.
-- If a pass is flagged, go back to where it began and walk it again. To redo a line that wasn't
-  flagged, or to leave one until later, choose the **line** to walk next.
+- If a pass is flagged, choose the **line** to walk next: the same one to repeat it, the next to carry
+  on, or any other. Until you do, every pass is refused, since the readings can't show where you went.
+  You can also choose a line at any other time, to redo one or to leave one until later.
 
 ## From C
 ```c
@@ -57,15 +58,16 @@ int main(void) {
     }
     gridder_drop_Row(&pass.ok);
   } else {
-    puts("Please walk that line again.");
+    puts("Please choose a line.");  // Then call gridder_Survey_go_to_line.
   }
 
   gridder_drop_Survey(survey);
 }
 ```
-dist/c/gridder.h describes every call. Readings are 32-bit integers in any unit, taken at a steady
-rate. Use a survey from one thread at a time. It keeps 16 bytes for each cell of the map, and running
-out of memory ends the process, unless the call is inside `gridder_TRY`.
+dist/c/gridder.h describes every call. `gridder_Survey_is_waiting_for_line` says whether the walker has
+to choose a line. Readings are 32-bit integers in any unit, taken at a steady rate. Use a survey from
+one thread at a time. It keeps 16 bytes for each cell of the map, and running out of memory ends the
+process, unless the call is inside `gridder_TRY`.
 
 Lag is found by correlating each pass with the line before it. Outward rows stay put, and homeward
 rows are moved to fit, which leaves that many cells blank at one end and beside each obstacle.
@@ -83,24 +85,27 @@ rules in NOTES.md.
 3. Ground between two marks stays blank if the presses show that the walker was off the line for any
    of it, however the row is moved, and nothing that was read there is used. Any other cell has a
    value, unless the move would fetch it from a blank or from off the row.
-4. A pass is flagged exactly when it has the wrong number of marks, or a walked span with no readings,
-   and the reason gives that number or the first such span. It then leaves the survey as it was before
-   that pass.
+4. Outside a wait, a pass is flagged exactly when it has the wrong number of marks, or a walked span
+   with no readings, and the reason gives that number or the first such span.
+   - A flag begins a wait, and nothing else does. Only `go_to_line` ends it, with any line. Every pass
+     that ends during it is refused, because no line was chosen, and the current line doesn't change.
+   - Once a line is chosen, the survey is just as it would have been if the flagged pass and any
+     number of refused ones had never been walked.
 5. What's subtracted from a row is its median. Adding the same amount to every reading of a pass adds
    it to that row's baseline, and changes no cell, lag or shift, in that row or any later one.
 6. An outward row is never moved, and depends on its own pass alone. A homeward row is moved by the
    mean of the latest lag in each direction, and by no more than `max_lag`.
    - A lag is measured between the unmoved rows of neighboring lines, which share 16 cells or more.
    - A good pass replaces its own line's row, drops the lags that were measured with the old one, adds
-     its own and moves on a line. `go_to_line` forgets the pass in progress and sets the line. Neither
-     changes anything else.
+     its own and moves on a line. `go_to_line` forgets the pass in progress, sets the line and ends
+     any wait. Neither changes anything else.
    - A line that's walked again straight away gives the row, and leaves the lags, that it would have
      if the first pass had never been walked.
    - Errors don't add up. If three lines are walked in a row and the last two have a lag, the third's
      row doesn't depend on anything before those three passes. Until then, an older lag is still used.
 
-`current_line`, `direction` and `marks_pressed` give the line, the direction and the count that
-`end_pass` would use.
+`current_line`, `direction`, `marks_pressed` and `is_waiting_for_line` give the line, the direction,
+the count and the wait that `end_pass` would use.
 
 No index is out of range and no sum overflows, apart from counts that would take centuries to.
 
@@ -120,6 +125,6 @@ since a build proves nothing.
   real survey yet. NOTES.md says what can still give a false lag.
 - That a replaced pass changes no later row when other lines were walked before its repeat.
 - That search within a whole survey, which is compared with a slow model on made-up fields that have
-  detours, uneven marks, flagged passes and lines walked again. The model has the same thresholds, so
-  it can't show that they're well chosen.
+  detours, uneven marks, flagged and refused passes, and lines walked again. The model has the same
+  thresholds, so it can't show that they're well chosen.
 - The C logger and the library as C calls it, on fields of up to a million readings.

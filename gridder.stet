@@ -43,12 +43,18 @@ pub type Repeat =
   // Nothing was read between two presses. Holds the first of them, counting from 1.
   | no_readings_after_mark(Int)
 
+  // An earlier pass was flagged, and `go_to_line` hasn't been called since.
+  | no_line_chosen
+
 // One field, walked a line at a time.
 pub type Survey {
   marks: Marks,
   max_lag: u32,
   line: Size = 0,
   pass: Pass,
+
+  // After a flag, the readings can't show whether the walker went back or carried on.
+  is_waiting: Bool = false,
 
   // The lags between rows that haven't been replaced, oldest first.
   lags: List<Measured> = [],
@@ -93,7 +99,10 @@ export fn Survey.new(marks: [u32], max_lag: u32) -> Survey fails BadMarks {
   }
 
   claim if succeeds {
-    result.marks == marks and result.max_lag == max_lag and result.line == 0
+    result.marks == marks
+      and result.max_lag == max_lag
+      and result.line == 0
+      and not result.is_waiting
   }
 
   claim if succeeds {
@@ -109,7 +118,16 @@ export fn Survey.new(marks: [u32], max_lag: u32) -> Survey fails BadMarks {
   Survey { marks: copy marks, max_lag, pass: Pass.new() }
 }
 
-// Returns the line that is being walked, or is to be walked next.
+// Returns whether a pass has been flagged since `go_to_line` was last called. If so, every pass is
+// refused until it's called.
+export fn Survey.is_waiting_for_line(self) -> Bool {
+  claim result == @is_waiting
+
+  @is_waiting
+}
+
+// Returns the line that is being walked, or is to be walked next. While the survey is waiting for a
+// line, it's that of the flagged pass.
 export fn Survey.current_line(self) -> Int {
   claim result == @line
 
@@ -164,25 +182,30 @@ export fn Survey.rejoin_line(edit self) {
   @pass.rejoin_line()
 }
 
-// Forgets the pass in progress, and makes `line` the next to be walked. Use it to walk a line again
-// because its row looks wrong, to put off a repeat, or to resume after the logger has restarted.
+// Forgets the pass in progress, and makes `line` the next to be walked. It has to be called after a
+// flagged pass, whether the walker repeats that line or carries on. Also use it to walk a line
+// again because its row looks wrong, or to resume after the logger has restarted.
 export fn Survey.go_to_line(edit self, line: u32) {
   claim @pass.events.is_empty()
-  claim identical(self, Survey { ..old self, pass: @pass, line })
+  claim identical(self, Survey { ..old self, pass: @pass, line, is_waiting: false })
 
   @pass = Pass.new()
   @line = line
+  @is_waiting = false
 }
 
 // Returns the current line's row, and moves on to the next line. If it fails, the pass is
-// forgotten, and the same line has to be walked again in the same direction.
+// forgotten, and the survey waits for the walker to choose a line, by `go_to_line`.
 export fn Survey.end_pass(edit self) -> Row fails Repeat {
   spec events = old @pass.events
   spec way = if old @line % 2 == 0 { Direction.outward } else { Direction.homeward }
   spec ground = (old @pass).lay_out(old @marks, way)
 
-  // A bad pass is flagged and leaves no trace. Any other gives the row for its line.
-  claim if mark_count(events) != @marks.size {
+  // During a wait, every pass is refused. Otherwise a bad pass is flagged, and any other gives the
+  // row for its line.
+  claim if old @is_waiting {
+    fails :no_line_chosen
+  } else if mark_count(events) != @marks.size {
     fails :wrong_mark_count(count) and count == mark_count(events)
   } else if any mark in 1..@marks.size { has_no_readings_after(events, mark) } {
     fails :no_readings_after_mark(first)
@@ -192,7 +215,12 @@ export fn Survey.end_pass(edit self) -> Row fails Repeat {
     succeeds
   }
 
-  claim if fails { identical(self, Survey { ..old self, pass: @pass }) }
+  // A pass that gives no row leaves no trace but the wait.
+  claim @is_waiting == fails
+  claim if fails {
+    identical(self, Survey { ..old self, pass: @pass, is_waiting: true })
+  }
+
   claim @pass.events.is_empty() and @pass.spans.is_empty() and not @pass.is_off_line
   claim if succeeds { result.line == old @line and @line == old @line + 1 }
   claim if succeeds { result.cells.size == @width() }
@@ -241,6 +269,7 @@ export fn Survey.end_pass(edit self) -> Row fails Repeat {
   claim identical(self, Survey {
     ..old self,
     pass: @pass,
+    is_waiting: @is_waiting,
     line: @line,
     lags: @lags,
     unshifted: @unshifted,
@@ -278,8 +307,10 @@ export fn Survey.end_pass(edit self) -> Row fails Repeat {
   }
 
   walked = replace(edit @pass, Pass.new())
-  if walked.mark_count() != @marks.size { fail :wrong_mark_count(walked.mark_count()) }
-  if walked.find_empty_span() is some(span) { fail :no_readings_after_mark(span + 1) }
+  if @reason_to_repeat(walked) is some(reason) {
+    @is_waiting = true
+    fail reason
+  }
 
   raw = walked.lay_out(@marks, @direction())
   baseline = drift.baseline(raw)
@@ -293,6 +324,14 @@ export fn Survey.end_pass(edit self) -> Row fails Repeat {
   @unshifted[@line] = cells
   @line += 1
   row
+}
+
+fn Survey.reason_to_repeat(self, walked: Pass) -> Repeat? {
+  if @is_waiting { return :no_line_chosen }
+  if walked.mark_count() != @marks.size { return :wrong_mark_count(walked.mark_count()) }
+  if walked.find_empty_span() is some(span) { return :no_readings_after_mark(span + 1) }
+
+  none
 }
 
 fn Survey.measure_lag(self, cells: [Int?]) -> lag.Offset? {

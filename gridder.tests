@@ -63,10 +63,14 @@ test "a pass with the wrong number of marks is flagged, and its repeat takes its
   _ = survey.walk([[0], [1]])
 
   expect survey.end_pass() fails :wrong_mark_count(0)
+  survey.go_to_line(1)
   expect survey.walk([]) fails :wrong_mark_count(1)
+  survey.go_to_line(1)
   expect survey.walk([[7, 7]]) fails :wrong_mark_count(2)
+  survey.go_to_line(1)
   expect survey.walk([[7], [7], [7]]) fails :wrong_mark_count(4)
 
+  survey.go_to_line(1)
   row = survey.walk([[5], [0]])
   expect row.line == 1 and row.cells == [0, 5]
 }
@@ -77,13 +81,32 @@ test "carrying on after a flag gives no rows" {
   expect survey.play("mark 0 0 0 0 mark") fails :wrong_mark_count(2)
 
   // These are lines 2 and 3.
-  expect survey.play("mark 90 0 mark 0 0 mark") fails _
-  expect survey.play("mark 0 0 mark 0 90 mark") fails _
+  expect survey.play("mark 90 0 mark 0 0 mark") fails :no_line_chosen
+  expect survey.play("mark 0 0 mark 0 90 mark") fails :no_line_chosen
+}
+
+test "either flag begins a wait, which outlasts any pass and ends with any line" {
+  var survey = Survey.new([0, 1, 2], 0)
+  expect not survey.is_waiting_for_line()
+  _ = survey.walk([[0], [0]])
+  expect survey.play(each("mark 0 mark", "mark mark 0 mark")) fails _
+  expect survey.is_waiting_for_line()
+
+  for events in ["", "mark 0 mark", "mark mark 0 mark", "mark 0 mark 0 mark"] {
+    expect survey.play(events) fails :no_line_chosen
+    expect survey.is_waiting_for_line() and survey.marks_pressed() == 0
+    expect survey.current_line() == 1 and survey.direction() is :homeward
+  }
+
+  line = each(u32(0), 1, 2, 9)
+  survey.go_to_line(line)
+  expect not survey.is_waiting_for_line() and survey.walk([[0], [0]]).line == line
 }
 
 test "a double press is flagged even if a missed one makes the count right" {
   var survey = Survey.new([0, 1, 2], 0)
   expect survey.walk([[], [1, 2]]) fails :no_readings_after_mark(1)
+  survey.go_to_line(0)
   expect survey.walk([[1, 2], []]) fails :no_readings_after_mark(2)
   expect survey.current_line() == 0
 }

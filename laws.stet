@@ -7,7 +7,7 @@ import ./level {
   baseline_rises, cell_rises, cells_rise, events_rise, ground_rises, presses_ignore_level,
 }
 
-// Ends `pass` as the current line's, and returns none if it's flagged.
+// Ends `pass` as the current line's, and returns none if it's flagged or refused.
 fn row_for(edit survey: Survey, pass: Pass) -> Row? {
   survey.pass = pass
   survey.end_pass() catch _ { none }
@@ -15,7 +15,7 @@ fn row_for(edit survey: Survey, pass: Pass) -> Row? {
 
 // An outward row depends on its own pass alone, whatever went wrong before it.
 fn outward_row_ignores_the_past(take a: Survey, take b: Survey, pass: Pass) -> Bool {
-  require a.marks == b.marks, a.line % 2 == 0, b.line % 2 == 0
+  require a.marks == b.marks, a.line % 2 == 0, b.line % 2 == 0, a.is_waiting == b.is_waiting
   claim result
 
   row_for(edit a, pass)?.cells == row_for(edit b, pass)?.cells
@@ -72,7 +72,7 @@ fn row_ignores_all_but_three_passes(
   second: Pass,
   third: Pass,
 ) -> Bool {
-  require a.marks == b.marks, a.max_lag == b.max_lag, a.line == b.line
+  require a.marks == b.marks, a.max_lag == b.max_lag, a.line == b.line, a.is_waiting == b.is_waiting
   claim result
 
   a_first = row_for(edit a, first)

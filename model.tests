@@ -7,13 +7,29 @@ import ./walks { Field, Outcome, Step, take_step }
 // The model keeps every good pass as it was before the move, and looks back through them all.
 data GoodPass { line: Int, cells: List<Int?>, lag: Int? }
 
-data Model { marks: List<u32>, max_lag: Int, line: Int = 0, passes: List<GoodPass> = [] }
+data Model {
+  marks: List<u32>,
+  max_lag: Int,
+  line: Int = 0,
+  passes: List<GoodPass> = [],
+  last_outcome: Outcome? = none,
+}
+
+fn Model.is_waiting(self) -> Bool { @last_outcome is some(:repeat(_)) }
 
 fn Model.take_step(edit self, step: Step) -> Outcome {
+  outcome = @work_out(step)
+  @last_outcome = outcome
+  outcome
+}
+
+fn Model.work_out(edit self, step: Step) -> Outcome {
   if step.go_to is some(line) {
     @line = line
     return :given_up
   }
+
+  if @is_waiting() { return :repeat(:no_line_chosen) }
 
   events = step.events
   presses = List.filled_by(events.size, at => at).filter(at => events[at] is :mark)
@@ -180,7 +196,12 @@ fn independent_count(take noise: List<F64>) -> F64 {
 type MarkCount = Int where 2 <= it <= 4
 
 // A walk has about the right number of marks, so that good passes are common.
-data Walk { first: List<Event>, later: [(i16, Event, Event); 4], mark_count: MarkCount }
+data Walk {
+  first: List<Event>,
+  later: [(i16, Event, Event); 4],
+  mark_count: MarkCount,
+  misses_flag: Bool,
+}
 
 fn Walk.events(self) -> List<Event> {
   var events = copy @first.first_items(2)
@@ -188,13 +209,24 @@ fn Walk.events(self) -> List<Event> {
   events
 }
 
+fn compare_step(edit survey: Survey, edit model: Model, step: Step) -> Outcome {
+  outcome = take_step(edit survey, step)
+  expect outcome == model.take_step(step)
+  expect survey.current_line() == model.line and survey.is_waiting_for_line() == model.is_waiting()
+  outcome
+}
+
 // These rows are too short to have a lag.
 test "a survey agrees with the model" (walks: List<Walk>) {
   var survey = Survey.new([0, 3, 5], 2), model = Model { marks: [0, 3, 5], max_lag: 2 }
   for walk in walks {
     step = Step { events: walk.events() }
-    expect take_step(edit survey, step) == model.take_step(step)
-    expect survey.current_line() == model.line
+    if model.is_waiting() {
+      if walk.misses_flag { _ = compare_step(edit survey, edit model, step) }
+      _ = compare_step(edit survey, edit model, Step { events: [], go_to: u32(model.line) })
+    }
+
+    _ = compare_step(edit survey, edit model, step)
   }
 }
 
@@ -203,12 +235,9 @@ fn compare_on_field(seed: Int) -> List<Outcome> {
   var field = Field.new(seed), outcomes = List<Outcome>()
   var survey = Survey.new(field.marks, field.max_lag)
   var model = Model { marks: field.marks, max_lag: field.max_lag }
-  for _ in 0..16 {
-    step = field.next_step(model.line)
-    outcome = take_step(edit survey, step)
-    expect outcome == model.take_step(step)
-    expect survey.current_line() == model.line
-    outcomes.push(outcome)
+  for _ in 0..20 {
+    step = field.next_step(model.line, model.is_waiting())
+    outcomes.push(compare_step(edit survey, edit model, step))
   }
 
   outcomes
@@ -229,11 +258,13 @@ test "the made-up fields have lag together with each other thing" {
       seen.increment(if row.shift > 0 { "moved out" } else { "moved home" })
       if row.lag is none { seen.increment("by older lags") }
       if row.cells.count(cell => cell is none) > row.shift.abs() { seen.increment("with a detour") }
-      match outcomes[at - 1] {
-        :repeat(:wrong_mark_count(_)) => seen.increment("after a wrong count")
-        :repeat(:no_readings_after_mark(_)) => seen.increment("after an empty span")
-        :given_up => seen.increment("after going to a line")
-        :row(_) => {}
+      if outcomes[at - 1] is :given_up {
+        seen.increment(match outcomes[at - 2] {
+          :repeat(:wrong_mark_count(_)) => "after a wrong count"
+          :repeat(:no_readings_after_mark(_)) => "after an empty span"
+          :repeat(:no_line_chosen) => "after a refused pass"
+          :given_up | :row(_) => "after going to a line unasked"
+        })
       }
 
       if outcomes[..at].any(earlier => earlier is :row(other) and other.line == row.line) {
@@ -242,5 +273,5 @@ test "the made-up fields have lag together with each other thing" {
     }
   }
 
-  expect seen.size == 8 and seen.all((_, count) => count >= 5)
+  expect seen.size == 9 and seen.all((_, count) => count >= 5)
 }

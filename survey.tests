@@ -9,8 +9,8 @@ import ./walks { Field, Outcome, Step, take_step }
 fn walk_field(seed: Int) -> (Survey, List<(Step, Outcome)>) {
   var field = Field.new(seed), log = List<(Step, Outcome)>()
   var survey = Survey.new(field.marks, field.max_lag)
-  for _ in 0..16 {
-    step = field.next_step(survey.current_line())
+  for _ in 0..20 {
+    step = field.next_step(survey.current_line(), survey.is_waiting_for_line())
     log.push((step, take_step(edit survey, step)))
   }
 
@@ -37,7 +37,7 @@ test "each pass can have its own level, and only the baselines change" (seed: u3
   }
 }
 
-test "without the flagged passes, every row is the same" (seed: u32) {
+test "without the flagged and refused passes, every row is the same" (seed: u32) {
   (fresh, log) = walk_field(seed)
   var survey = fresh
   for (step, outcome) in log {

@@ -44,8 +44,13 @@ pub fn Field.new(seed: Int) -> Field {
   Field { marks, max_lag, slant, rng }
 }
 
-// Returns what the walker does next, when they've been told to walk `line`.
-pub fn Field.next_step(edit self, line: Int) -> Step {
+// Returns what the walker does next, when they've been told to walk `line`. If they've been told to
+// choose a line instead, they usually notice.
+pub fn Field.next_step(edit self, line: Int, is_waiting: Bool = false) -> Step {
+  if is_waiting and @rng.chance(0.7) {
+    return Step { events: [], go_to: u32(line + @rng.below(2)) }
+  }
+
   var events = @walk(line)
   if @rng.chance(0.15) {
     events.truncate(@rng.below(events.size))

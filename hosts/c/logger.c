@@ -53,8 +53,10 @@ static void describe_row(const gridder_Row *row) {
 static void ask_for_repeat(gridder_Repeat why) {
   if (why.kind == gridder_Repeat_wrong_mark_count) {
     fprintf(stderr, "REPEAT: wrong number of marks (%" PRId64 ").\n", why.wrong_mark_count);
-  } else {
+  } else if (why.kind == gridder_Repeat_no_readings_after_mark) {
     fprintf(stderr, "REPEAT: no readings after mark %" PRId64 ".\n", why.no_readings_after_mark);
+  } else {
+    fprintf(stderr, "REPEAT: no line was chosen.\n");
   }
 }
 

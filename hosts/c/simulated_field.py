@@ -54,6 +54,7 @@ def log(seed=1):
     for line in range(LINES):
         if line == 11:
             yield from walk(line, rng, missed_mark=1)
+            yield f"line {line}"
         yield from walk(line, rng)
 
 

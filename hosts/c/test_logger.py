@@ -25,8 +25,8 @@ class LoggerTest(unittest.TestCase):
         done = run(
             "0 0 2 3",
             """mark -5 -3 0 0 mark 7 mark end
-               mark 7 0 -4 mark end
-               mark 7 mark mark end
+               mark 7 0 -4 mark end line_1
+               mark 7 mark mark end line_1
                mark 7 mark 0 -4 mark end""",
         )
         self.assertEqual(done.stdout, "0,-4,0,7\n1,-4,0,7\n")
@@ -38,7 +38,9 @@ class LoggerTest(unittest.TestCase):
                 "Walk line 1 homeward.",
                 "REPEAT: wrong number of marks (2).",
                 "Walk line 1 homeward.",
+                "Walk line 1 homeward.",
                 "REPEAT: no readings after mark 2.",
+                "Walk line 1 homeward.",
                 "Walk line 1 homeward.",
                 "Saved line 1, baseline 0.",
                 "Walk line 2 outward.",
@@ -105,7 +107,8 @@ class LoggerTest(unittest.TestCase):
 
 class FieldTest(unittest.TestCase):
     def survey(self, max_lag, seed):
-        done = run(f"{max_lag} 0 40 80 120", " ".join(map(str, field.log(seed))))
+        events = " ".join(str(event).replace(" ", "_") for event in field.log(seed))
+        done = run(f"{max_lag} 0 40 80 120", events)
         self.assertEqual((done.returncode, done.stderr.count("REPEAT")), (0, 1))
         rows = [row.split(",") for row in done.stdout.splitlines()]
         self.assertEqual([int(row[0]) for row in rows], list(range(field.LINES)))
