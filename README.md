@@ -11,7 +11,8 @@ cc -O2 -iquote dist/c hosts/c/logger.c dist/c/gridder_rt.c dist/c/libgridder.a -
 ```
 The logger's arguments are the largest lag and then the marks, all in cells. Each line of its input
 is a reading, `mark`, `leave`, `rejoin`, `end` or `line N`. It prints each row as CSV, after its line
-number, and exits with 1 if any input was garbled or the last pass was left unfinished.
+number. It exits with 1 if any input was garbled, a pass was refused because no line was chosen, or the
+last pass was left unfinished.
 ```sh
 printf '%s\n' mark 50 52 mark 90 90 50 50 mark end  mark 20 60 mark leave 7 rejoin mark end |
   dist/logger 0 0 2 4 2>/dev/null
@@ -30,7 +31,8 @@ python3 hosts/c/simulated_field.py | dist/logger 12 0 40 80 120 > dist/map.csv
   draw level with each mark. The map stays blank from the mark before the detour to the mark after.
 - If a pass is flagged, choose the **line** to walk next: the same one to repeat it, the next to carry
   on, or any other. Until you do, every pass is refused, since the readings can't show where you went.
-  You can also choose a line at any other time, to redo one or to leave one until later.
+  The logger asks again at the first mark of each such pass. You can also choose a line at any other
+  time, to redo one or to leave one until later.
 
 ## From C
 ```c

@@ -22,9 +22,14 @@ static bool parse_number(const char *text, long long low, long long high, long l
 }
 
 static void announce_line(const gridder_Survey *survey) {
-  bool is_outward = gridder_Survey_direction(survey) == gridder_Direction_outward;
-  fprintf(stderr, "Walk line %" PRId64 " %s.\n", gridder_Survey_current_line(survey),
-          is_outward ? "outward" : "homeward");
+  int64_t line = gridder_Survey_current_line(survey);
+  if (gridder_Survey_is_waiting_for_line(survey)) {
+    fprintf(stderr, "Choose a line: %" PRId64 " to repeat it, or %" PRId64 " to carry on.\n", line,
+            line + 1);
+  } else {
+    bool is_outward = gridder_Survey_direction(survey) == gridder_Direction_outward;
+    fprintf(stderr, "Walk line %" PRId64 " %s.\n", line, is_outward ? "outward" : "homeward");
+  }
 }
 
 static void write_row(const gridder_Row *row) {
@@ -60,7 +65,16 @@ static void ask_for_repeat(gridder_Repeat why) {
   }
 }
 
-static void end_pass(gridder_Survey *survey) {
+static void press_mark(gridder_Survey *survey) {
+  gridder_Survey_press_mark(survey);
+
+  // A walker who missed the flag is about to walk a whole line for nothing.
+  if (gridder_Survey_is_waiting_for_line(survey) && gridder_Survey_marks_pressed(survey) == 1) {
+    announce_line(survey);
+  }
+}
+
+static void end_pass(gridder_Survey *survey, bool *is_complete) {
   gridder_RowOrRepeat outcome = gridder_Survey_end_pass(survey);
   if (outcome.kind == gridder_RowOrRepeat_ok) {
     write_row(&outcome.ok);
@@ -68,23 +82,25 @@ static void end_pass(gridder_Survey *survey) {
     gridder_drop_Row(&outcome.ok);
   } else {
     ask_for_repeat(outcome.failed);
+    if (outcome.failed.kind == gridder_Repeat_no_line_chosen) *is_complete = false;
   }
   announce_line(survey);
 }
 
-// Returns false if the text is neither a reading nor a button.
-static bool push(gridder_Survey *survey, const char *text) {
+// Returns false if the text is neither a reading nor a button. Clears is_complete if it ends a pass
+// for which no line was chosen.
+static bool push(gridder_Survey *survey, const char *text, bool *is_complete) {
   long long number;
   if (parse_number(text, INT32_MIN, INT32_MAX, &number)) {
     gridder_Survey_add_reading(survey, (int32_t)number);
   } else if (strcmp(text, "mark") == 0) {
-    gridder_Survey_press_mark(survey);
+    press_mark(survey);
   } else if (strcmp(text, "leave") == 0) {
     gridder_Survey_leave_line(survey);
   } else if (strcmp(text, "rejoin") == 0) {
     gridder_Survey_rejoin_line(survey);
   } else if (strcmp(text, "end") == 0) {
-    end_pass(survey);
+    end_pass(survey, is_complete);
   } else if (strncmp(text, "line ", 5) == 0 && parse_number(text + 5, 0, UINT32_MAX, &number)) {
     gridder_Survey_go_to_line(survey, (uint32_t)number);
     announce_line(survey);
@@ -107,7 +123,7 @@ static bool log_survey(gridder_Survey *survey) {
 
     // A zero byte from the cable would otherwise end the text early, and make 1234 read as 12.
     bool has_zero_byte = strlen(text) != (size_t)size;
-    if (size == 0 || (!has_zero_byte && push(survey, text))) continue;
+    if (size == 0 || (!has_zero_byte && push(survey, text, &is_complete))) continue;
     fprintf(stderr, "Ignored input line %lld, which is garbled.\n", number);
     is_complete = false;
   }

@@ -37,10 +37,10 @@ class LoggerTest(unittest.TestCase):
                 "Saved line 0, baseline 0.",
                 "Walk line 1 homeward.",
                 "REPEAT: wrong number of marks (2).",
-                "Walk line 1 homeward.",
+                "Choose a line: 1 to repeat it, or 2 to carry on.",
                 "Walk line 1 homeward.",
                 "REPEAT: no readings after mark 2.",
-                "Walk line 1 homeward.",
+                "Choose a line: 1 to repeat it, or 2 to carry on.",
                 "Walk line 1 homeward.",
                 "Saved line 1, baseline 0.",
                 "Walk line 2 outward.",
@@ -103,6 +103,61 @@ class LoggerTest(unittest.TestCase):
         for arguments in ["", "0", "0 0", "0 1 2", "0 0 2 2", "0 0 -1", "x 0 1", "0 0 4294967297"]:
             with self.subTest(arguments):
                 self.assertEqual(run(arguments, "").returncode, 2)
+
+
+class WaitTest(unittest.TestCase):
+    OUT = "mark 90 0 mark 0 0 mark end"
+    HOME = "mark 0 0 mark 0 90 mark end"
+    BAD = "mark 0 0 0 0 mark end"
+    CHOOSE = "Choose a line: 1 to repeat it, or 2 to carry on."
+
+    def walk(self, events, lines, exit_code):
+        """Checks that just these lines were saved, with the ditch in cell 0. Returns the messages."""
+        done = run("0 0 2 4", " ".join(events))
+        self.assertEqual(done.stdout, "".join(f"{line},90,0,0,0\n" for line in lines))
+        self.assertEqual(done.returncode, exit_code)
+        return done.stderr.splitlines()
+
+    def test_a_walker_who_misses_the_flag_is_asked_at_both_ends_of_each_pass(self):
+        self.assertEqual(
+            self.walk([self.OUT, self.BAD, self.OUT, self.HOME], lines=[0], exit_code=1),
+            [
+                "Walk line 0 outward.",
+                "Saved line 0, baseline 0.",
+                "Walk line 1 homeward.",
+                "REPEAT: wrong number of marks (2).",
+                self.CHOOSE,
+                *[self.CHOOSE, "REPEAT: no line was chosen.", self.CHOOSE] * 2,
+            ],
+        )
+
+    def test_the_walker_can_repeat_the_line(self):
+        self.walk([self.OUT, self.BAD, "line_1", self.HOME, self.OUT], lines=[0, 1, 2], exit_code=0)
+
+    def test_the_walker_can_carry_on_and_come_back(self):
+        events = [self.OUT, self.BAD, "line_2", self.OUT, self.HOME, "line_1", self.HOME]
+        self.walk(events, lines=[0, 2, 3, 1], exit_code=0)
+
+    def test_a_bad_pass_during_the_wait_is_refused_and_not_flagged(self):
+        events = ["mark mark 0 mark end", self.BAD, "line_0", self.OUT]
+        messages = self.walk(events, lines=[0], exit_code=1)
+        self.assertEqual(
+            [message for message in messages if message.startswith("REPEAT")],
+            ["REPEAT: no readings after mark 1.", "REPEAT: no line was chosen."],
+        )
+
+    def test_choosing_a_line_forgets_a_pass_that_was_begun_during_the_wait(self):
+        events = [self.OUT, "end", "mark 7 7", "line_1", self.HOME]
+        self.assertEqual(
+            self.walk(events, lines=[0, 1], exit_code=0)[3:7],
+            ["REPEAT: wrong number of marks (0).", self.CHOOSE, self.CHOOSE, "Walk line 1 homeward."],
+        )
+
+    def test_a_wait_with_no_refused_pass_does_not_change_the_exit_code(self):
+        self.walk([self.OUT, self.BAD], lines=[0], exit_code=0)
+
+    def test_a_garbled_choice_does_not_end_the_wait(self):
+        self.walk([self.OUT, self.BAD, "line_1x", self.HOME], lines=[0], exit_code=1)
 
 
 class FieldTest(unittest.TestCase):
