@@ -277,3 +277,35 @@ test "a bad pass moves no row once its line has been walked again" {
   survey.go_to_line(3)
   expect survey.cross_ditch(30, 1).peak() == 31
 }
+
+// Walks lines of 40 cells from line 0, each with a ditch of 100, 300, 100 around its peak.
+fn rows_with_peaks(peaks: [Int], max_lag: u32) -> List<Row> {
+  var survey = Survey.new([0, 40], max_lag), rows = List<Row>()
+  for peak in peaks {
+    ground = List.filled_by(40, at => Reading(max(0, 300 - 200 * (at - peak).abs())))
+    rows.push(survey.walk([
+      if survey.direction() is :outward { ground } else { ground.reversed() },
+    ]))
+  }
+
+  rows
+}
+
+test "a slant that puts one direction's lag beyond max_lag moves no row" {
+  rows = rows_with_peaks([11, 12, 17, 18], 4)
+  expect rows.map(row => row.lag) == [none, -1, none, -1]
+  expect rows.map(row => row.shift) == [0, 0, 0, 0]
+}
+
+test "with a max_lag that covers the slant, line 3 is moved and line 1 isn't" {
+  rows = rows_with_peaks([11, 12, 17, 18], 6)
+  expect rows.map(row => row.lag) == [none, -1, 5, -1]
+  expect rows.map(row => row.shift) == [0, 0, 0, 2]
+  expect rows[3].cells.find(300) == 20 and rows[3].cells[..3] == [none, none, 0]
+}
+
+test "a slant with no lag moves no row" {
+  rows = rows_with_peaks([10, 13, 16, 19], 6)
+  expect rows.map(row => row.lag) == [none, -3, 3, -3]
+  expect rows.map(row => row.shift) == [0, 0, 0, 0]
+}
