@@ -306,6 +306,11 @@ export fn Survey.end_pass(edit self) -> Row fails Repeat {
     result.shift.abs() <= if way is :outward { 0 } else { @max_lag }
   }
 
+  // No row is moved on the evidence of one direction alone.
+  claim if succeeds and result.shift != 0 {
+    @lags.any(measured => measured.line % 2 == 0) and @lags.any(measured => measured.line % 2 == 1)
+  }
+
   walked = replace(edit @pass, Pass.new())
   if @reason_to_repeat(walked) is some(reason) {
     @is_waiting = true

@@ -209,6 +209,16 @@ test "a slanting ditch keeps its slant, once both directions have been measured"
   }
 }
 
+test "at any slant and max_lag, a row is moved by the walker's own lag or not at all" {
+  (slant, delay, max_lag) = (each(-5..=5), each(-2..=2), each(0..=10))
+  var survey = Survey.new([0, 60], u32(max_lag))
+  for line in 0..6 {
+    row = survey.cross_ditch(30 + slant * (line - 2), delay)
+    expect row.shift == 0 or row.shift == 2 * delay
+    if line is 3 | 5 and slant.abs() + 2 * delay.abs() <= max_lag { expect row.shift == 2 * delay }
+  }
+}
+
 test "after quiet ground, a ditch's first row is corrected by the last lag that was seen" {
   var survey = Survey.new([0, 60], 4)
   for _ in 0..2 { _ = survey.cross_ditch(30, 1) }
