@@ -12,9 +12,6 @@
   neighboring lines look like a narrow ditch, and smooth noise still matches now and then. Such a
   false lag moves homeward rows until the next is measured. The median of several would outvote it,
   but would be slower to follow a new walker, and a row would depend on more than three passes.
-- **Should a lag in just one direction be corrected?** It is, so a slanting ditch is taken for lag.
-  That's usually only on line 1, but it's on every homeward line if the slant puts the other
-  direction's lag beyond `max_lag`. The alternative is to move nothing until both are known.
 - **Should lost input flag a pass?** It doesn't. A rejoin with no leave blanks its own span, though the
   detour may have begun in an earlier one. The logger reports a garbled line and saves the row, with
   that span's other readings spread over the gap. Flagging either would cost a walk each time.
@@ -32,6 +29,7 @@
 5. The instrument's level drifting from one pass to the next doesn't show in the map.
 6. Correcting lag never moves a row further than I allowed, and errors don't add up across the field.
    Once I've replaced a bad pass, it has no effect on any row that follows.
+7. No row is moved on the evidence of one direction alone.
 
 ## Other rules
 - Readings before a pass's first mark and after its last are ignored.
@@ -45,8 +43,7 @@
   The smoother the noise, as with a fast walker, the better the match has to be.
 - If anomalies can be paired up in several ways, the nearest is taken, unless a further one fits
   clearly better and lines up more. Lines have no lag if one is over 4 times as strong as the other.
-- A homeward row is moved by the mean of the latest lag in each direction, rounded toward 0, or by the
-  one that is known.
+- A homeward row is moved by the mean of the latest lag in each direction, rounded toward 0.
 - Even lines are walked outward and odd ones homeward, also after `go_to_line`. Walking a line again
   doesn't change the rows that other lines have already given.
 - Once a line has a new row, the lags that were measured with its old one are forgotten: its own, and

@@ -73,8 +73,12 @@ process, unless the call is inside `gridder_TRY`.
 
 Lag is found by correlating each pass with the line before it. Outward rows stay put, and homeward
 rows are moved to fit, which leaves that many cells blank at one end and beside each obstacle.
-Set `max_lag` to cover the lag, plus how far a slanting ditch moves from one line to the next. Much
-wider, and an anomaly is now and then matched with a different one that looks like it.
+Lag in one direction can't be told from a slanting ditch, so a row is only moved once a lag is known
+in each direction. Line 1 is therefore usually left unmoved.
+
+Set `max_lag` to cover the lag, plus how far a slanting ditch moves from one line to the next.
+Narrower, and that ditch gives no lag in at least one direction. Much wider, and an anomaly is now and
+then matched with a different one that looks like it. A `max_lag` of 0 moves nothing.
 NOTES.md has the details, and the choices that the spec left open.
 
 ## What's proved
@@ -96,7 +100,7 @@ rules in NOTES.md.
 5. What's subtracted from a row is its median. Adding the same amount to every reading of a pass adds
    it to that row's baseline, and changes no cell, lag or shift, in that row or any later one.
 6. An outward row is never moved, and depends on its own pass alone. A homeward row is moved by the
-   mean of the latest lag in each direction, and by no more than `max_lag`.
+   mean of the latest lag in each direction if both are known, and by no more than `max_lag`.
    - A lag is measured between the unmoved rows of neighboring lines, which share 16 cells or more.
    - A good pass replaces its own line's row, drops the lags that were measured with the old one, adds
      its own and moves on a line. `go_to_line` forgets the pass in progress, sets the line and ends
@@ -105,6 +109,7 @@ rules in NOTES.md.
      if the first pass had never been walked.
    - Errors don't add up. If three lines are walked in a row and the last two have a lag, the third's
      row doesn't depend on anything before those three passes. Until then, an older lag is still used.
+7. No row is moved unless an outward line and a homeward line each have a lag that hasn't been dropped.
 
 `current_line`, `direction`, `marks_pressed` and `is_waiting_for_line` give the line, the direction,
 the count and the wait that `end_pass` would use.
@@ -125,6 +130,7 @@ since a build proves nothing.
   wrong one within `max_lag`. The search is tried on simulated ditches, furrows, slopes, iron, and
   rough and smooth noise, and so is that correcting lag improves the map. Neither has been tried on a
   real survey yet. NOTES.md says what can still give a false lag.
+- That a ditch at a steady slant moves a row by the true lag or not at all, whatever `max_lag` is.
 - That a replaced pass changes no later row when other lines were walked before its repeat.
 - That search within a whole survey, which is compared with a slow model on made-up fields that have
   detours, uneven marks, flagged and refused passes, and lines walked again. The model has the same

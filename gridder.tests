@@ -193,19 +193,21 @@ test "a late sensor lags by twice its delay, in both directions" {
 
 fn Row.peak(self) -> Int? { @cells.find(90) }
 
-test "a late sensor's ditch comes out straight" {
+test "a late sensor's ditch comes out straight, but for line 1" {
   delay = each(-2..=2)
   var survey = Survey.new([0, 60], 4)
-  for _ in 0..6 { expect survey.cross_ditch(30, delay).peak() == 30 + delay }
+  for line in 0..6 {
+    expect survey.cross_ditch(30, delay).peak() == 30 + if line == 1 { -delay } else { delay }
+  }
 }
 
-test "a slanting ditch keeps its slant, once both directions have been measured" {
+test "a slanting ditch keeps its slant" {
   slant = each(-2..=2)
   delay = each(0..=2)
   var survey = Survey.new([0, 60], 6)
   for line in 0..10 {
     row = survey.cross_ditch(30 + slant * line, delay)
-    expect row.peak() == 30 + slant * (if line == 1 { 0 } else { line }) + delay
+    expect row.peak() == 30 + slant * line + if line == 1 { -delay } else { delay }
   }
 }
 
@@ -219,9 +221,9 @@ test "at any slant and max_lag, a row is moved by the walker's own lag or not at
   }
 }
 
-test "after quiet ground, a ditch's first row is corrected by the last lag that was seen" {
+test "after quiet ground, a ditch's first row is corrected by the last lags that were seen" {
   var survey = Survey.new([0, 60], 4)
-  for _ in 0..2 { _ = survey.cross_ditch(30, 1) }
+  for _ in 0..4 { _ = survey.cross_ditch(30, 1) }
   for _ in 0..3 { expect survey.walk([[5]]).lag is none }
 
   row = survey.cross_ditch(20, 1)
@@ -254,14 +256,14 @@ test "going to a line forgets the pass in progress" {
 
 test "lag is measured against the neighboring line's latest row, and not the last one walked" {
   var survey = Survey.new([0, 60], 6)
-  _ = survey.cross_ditch(30, 1)
+  for _ in 0..3 { _ = survey.cross_ditch(30, 1) }
   expect survey.cross_ditch(30, 4).lag == 5
 
-  survey.go_to_line(1)
+  survey.go_to_line(3)
   expect survey.cross_ditch(30, 1) is Row { lag: some(2), shift: 2, .. }
   expect survey.cross_ditch(30, 1).lag == 2
 
-  survey.go_to_line(4)
+  survey.go_to_line(6)
   expect survey.cross_ditch(30, 1).lag is none
 }
 
@@ -278,14 +280,26 @@ test "a ditch is where it was after hundreds of lines, though some passes had a 
 
 test "a bad pass moves no row once its line has been walked again" {
   var survey = Survey.new([0, 60], 12)
-  _ = survey.cross_ditch(30, 1)
+  for _ in 0..3 { _ = survey.cross_ditch(30, 1) }
   expect survey.cross_ditch(30, 9).lag == 10
   expect survey.cross_ditch(30, 1).lag == 10
 
-  survey.go_to_line(1)
-  expect survey.cross_ditch(30, 1).peak() == 31
   survey.go_to_line(3)
   expect survey.cross_ditch(30, 1).peak() == 31
+  survey.go_to_line(5)
+  expect survey.cross_ditch(30, 1).peak() == 31
+}
+
+test "a repeat that drops the only outward lag leaves rows unmoved until there's another" {
+  var survey = Survey.new([0, 60], 12)
+  for _ in 0..3 { _ = survey.cross_ditch(30, 1) }
+
+  survey.go_to_line(1)
+  expect survey.cross_ditch(30, 1) is Row { lag: some(2), shift: 0, .. }
+  survey.go_to_line(3)
+  expect survey.cross_ditch(30, 1) is Row { lag: some(2), shift: 0, .. }
+  _ = survey.cross_ditch(30, 1)
+  expect survey.cross_ditch(30, 1) is Row { lag: some(2), shift: 2, .. }
 }
 
 // Walks lines of 40 cells from line 0, each with a ditch of 100, 300, 100 around its peak.

@@ -49,18 +49,19 @@ pub fn latest(lags: [Measured]) -> Lags {
 
 // Returns how far to move a homeward row. A ditch that crosses the lines at a slant adds to the lag
 // in one direction what it takes away in the other, so the mean is the walker's own lag. Moving
-// each row by just its own lag would bend that ditch until it was square to the lines.
+// each row by just its own lag would bend that ditch until it was square to the lines. So with only
+// one direction known, nothing is moved.
 pub fn Lags.correction(self) -> Offset {
   spec known = [@outward, @homeward].filter_map(cells => cells)
-  claim result == if known.is_empty() { 0 } else { known.sum() / known.size }
+  claim result == if known.size < 2 { 0 } else { known.sum() / known.size }
 
   // A row is never moved further, or another way, than some measured lag asks for.
   claim result == 0 or any cells in known { 0 < result <= cells or cells <= result < 0 }
 
-  match (@outward, @homeward) {
-    (some(outward), some(homeward)) => (outward + homeward) / 2
-    (some(only), none) | (none, some(only)) => only
-    (none, none) => 0
+  if @outward is some(outward) and @homeward is some(homeward) {
+    (outward + homeward) / 2
+  } else {
+    0
   }
 }
 

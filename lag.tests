@@ -235,9 +235,10 @@ test shifted {
   [1, 2, none, 4, 5], -1 => [2, none, none, 5, none]
 }
 
-test "the correction is the mean of the lags that are known" {
+test "the correction is the mean of the two lags, and 0 unless both are known" {
   expect Lags {}.correction() == 0
-  expect Lags { outward: 3 }.correction() == 3 and Lags { homeward: -3 }.correction() == -3
+  expect Lags { outward: 3 }.correction() == 0 and Lags { homeward: -3 }.correction() == 0
+  expect Lags { outward: 0, homeward: 4 }.correction() == 2
   expect Lags { outward: 6, homeward: -2 }.correction() == 2
   expect Lags { outward: -1, homeward: -2 }.correction() == -1
 }

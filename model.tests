@@ -82,7 +82,7 @@ fn Model.add_row(edit self, ground: [Int?]) -> Row {
   latest = [0, 1].filter_map(
     way => @passes.last_where(pass => pass.line % 2 == way and pass.lag is not none)?.lag
   )
-  shift = if line % 2 == 0 or latest.is_empty() { 0 } else { latest.sum() / latest.size }
+  shift = if line % 2 == 0 or latest.size < 2 { 0 } else { latest.sum() / 2 }
   var moved = List<Int?>()
   moved.grow_by(cells.size, none)
   for at, cell in cells {
