@@ -1,22 +1,7 @@
 # Notes
 
 ## Open questions about the spec
-- **Which buttons are there?** The spec names only the one for marks. Counting marks needs an
-  end-of-pass button too, and obstacles need one for leaving the line and one for rejoining it.
-- **Should the lag be corrected, or only reported?** We do both. Outward rows stay where they were
-  walked and return rows are moved to fit them, so the whole map is displaced outward by the lag of
-  one pass. A `max_lag` of 0 moves nothing.
-- **Is a baseline one level for the whole pass?** We assume so. Drift during one pass stays in its
-  row, and a ditch that runs along more than half of a line is taken for that line's baseline.
-- **Should one lag be able to move a row?** It can, since only the latest each way is used. Nails on
-  neighboring lines look like a narrow ditch, and smooth noise still matches now and then. Such a
-  false lag moves homeward rows until the next is measured. The median of several would outvote it,
-  but would be slower to follow a new walker, and a row would depend on more than three passes.
-- **Should lost input flag a pass?** It doesn't. A rejoin with no leave blanks its own span, though the
-  detour may have begun in an earlier one. The logger reports a garbled line and saves the row, with
-  that span's other readings spread over the gap. Flagging either would cost a walk each time.
-- **Should a pass be flagged for an odd pace?** It isn't. So a missed press and an extra one in the
-  same pass cancel out unnoticed, unless the extra one came with no reading since the last.
+None.
 
 ## Rules that must always hold
 1. Every row has the same number of cells.

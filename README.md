@@ -79,7 +79,24 @@ in each direction. Line 1 is therefore usually left unmoved.
 Set `max_lag` to cover the lag, plus how far a slanting ditch moves from one line to the next.
 Narrower, and that ditch gives no lag in at least one direction. Much wider, and an anomaly is now and
 then matched with a different one that looks like it. A `max_lag` of 0 moves nothing.
-NOTES.md has the details, and the choices that the spec left open.
+NOTES.md has the details.
+
+## Limits
+- Outward rows stay where they were walked, so the whole map is displaced outward by the lag of one
+  pass. Until a lag is known in each direction, homeward rows are out of step with them.
+- A pass's baseline is one level. Drift during a pass stays in its row, and a ditch that runs along
+  more than half of a line is taken for that line's baseline.
+- Only the latest lag each way counts, so one false lag can move homeward rows until the next is
+  measured in its direction. Nails on neighboring lines look like a narrow ditch, and smooth noise
+  matches now and then.
+- The latest lag may be from many lines back. If a slanting ditch gives a lag in only one direction,
+  that's averaged with any older one in the other, and rows can be moved by the wrong amount.
+- A garbled reading doesn't flag a pass. The logger reports it and saves the row, with that span's
+  other readings spread over the gap.
+- Nor does a **rejoin** with no **leave**. It blanks its own span, though the detour may have begun in
+  an earlier one.
+- Nor does an odd pace. So a missed press and an extra one in the same pass cancel out unnoticed,
+  unless the extra one came with no reading since the last.
 
 ## What's proved
 These hold for any readings and presses, in every call that returns. The numbers are those of the
@@ -129,7 +146,7 @@ since a build proves nothing.
 - Whether two lines have a lag, and what it is. The proofs would hold if none were ever found, or a
   wrong one within `max_lag`. The search is tried on simulated ditches, furrows, slopes, iron, and
   rough and smooth noise, and so is that correcting lag improves the map. Neither has been tried on a
-  real survey yet. NOTES.md says what can still give a false lag.
+  real survey yet. Limits, above, says what can still give a false lag.
 - That a ditch at a steady slant moves a row by the true lag or not at all, whatever `max_lag` is.
 - That a replaced pass changes no later row when other lines were walked before its repeat.
 - That search within a whole survey, which is compared with a slow model on made-up fields that have
