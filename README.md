@@ -147,7 +147,8 @@ since a build proves nothing.
   wrong one within `max_lag`. The search is tried on simulated ditches, furrows, slopes, iron, and
   rough and smooth noise, and so is that correcting lag improves the map. Neither has been tried on a
   real survey yet. Limits, above, says what can still give a false lag.
-- That a ditch at a steady slant moves a row by the true lag or not at all, whatever `max_lag` is.
+- That one ditch at a steady slant moves a row by the true lag or not at all. That's tried without
+  noise, at each `max_lag` up to 10.
 - That a replaced pass changes no later row when other lines were walked before its repeat.
 - That search within a whole survey, which is compared with a slow model on made-up fields that have
   detours, uneven marks, flagged and refused passes, and lines walked again. The model has the same
