@@ -8,13 +8,18 @@ None.
 2. Every row runs the same way, and what I read between two marks lands between those marks,
    however fast I walked, apart from the lag correction.
 3. Ground that I skipped stays blank, and nothing that I read on the detour gets into the map.
-4. A pass with the wrong number of marks is flagged. After any flagged pass, I get no row until I've
-   chosen a line. Once I have, every row is what it would have been if the flagged and refused passes
-   had never been walked.
+4. A pass with the wrong number of marks is flagged. After any flagged pass, no pass gives a row until
+   I've chosen a line. Once I have, every row is what it would have been if the flagged and refused
+   passes had never been walked.
 5. The instrument's level drifting from one pass to the next doesn't show in the map.
 6. Correcting lag never moves a row further than I allowed, and errors don't add up across the field.
    Once I've replaced a bad pass, it has no effect on any row that follows.
 7. No row is moved on the evidence of one direction alone.
+8. A finished map depends only on the latest good pass of each of its own lines, whatever order I
+   walked in and whatever I redid.
+9. Asking for a map changes nothing in the survey, even during a pass or a wait.
+10. In a finished map too, rows have one size and direction, skipped ground stays blank, and drift
+    between passes doesn't show.
 
 ## Other rules
 - Readings before a pass's first mark and after its last are ignored.
@@ -28,8 +33,29 @@ None.
   The smoother the noise, as with a fast walker, the better the match has to be.
 - If anomalies can be paired up in several ways, the nearest is taken, unless a further one fits
   clearly better and lines up more. Lines have no lag if one is over 4 times as strong as the other.
-- A homeward row is moved by the mean of the latest lag in each direction, rounded toward 0.
+- As its pass ends, a homeward row is moved by the mean of the latest lag in each direction, rounded
+  toward 0.
 - Even lines are walked outward and odd ones homeward, also after `go_to_line`. Walking a line again
   doesn't change the rows that other lines have already given.
 - Once a line has a new row, the lags that were measured with its old one are forgotten: its own, and
   the next line's. A flagged pass never has a say in the correction.
+
+### The finished map
+- Each line from FIRST to LAST gives one row, from its latest good pass before any move. A line with no
+  good pass is owed, and all blank. One that was walked but wholly skipped isn't owed.
+- A flat map first takes the tilt out of each row that has at least 12 values. The first and the last
+  third of its values, rounding their number down, each give a point: the median cell and the median
+  value. The height of the straight line through those is rounded with halves going up, and subtracted
+  from each value. So is the row's new median. Of two middles, these medians are the lower.
+- Each row's lag is measured afresh against the map's row before it, after any flattening. So line
+  FIRST has none. The map's lag is the mean of the outward lines' median and the homeward lines',
+  rounded with halves going away from 0. Of two middles, these medians are the exact mean. If either
+  direction has no lag, the map has none and nothing moves.
+- If the lag is given, none is measured, and both counts are 0.
+- Outward rows move toward the first mark by half of the lag, rounded toward 0, and homeward rows toward
+  the last mark by the rest. A negative lag reverses both.
+- A request is refused for the first of these that applies: no file was named (the logger), FIRST is
+  above LAST, it's for over 10,000 lines, a given lag is beyond `max_lag` either way, or the file can't
+  be written (the logger). Any earlier map stays whole, the survey goes on, and the exit code is 1.
+- The words of `map` have one space between them. FIRST and LAST run from 0 to 4294967295, as in
+  `line N`, and a lag has to fit in 64 bits. Anything else is garbled, even if no file was named.
