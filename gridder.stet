@@ -4,7 +4,7 @@ pub module
 
 must only panic explicitly
 
-part laws
+part field_map, laws
 
 import ./drift
 import ./events { has_no_readings_after, mark_count, was_off_line_after }

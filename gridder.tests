@@ -333,3 +333,61 @@ test "a slant with no lag moves no row" {
   expect rows.map(row => row.lag) == [none, -3, 3, -3]
   expect rows.map(row => row.shift) == [0, 0, 0, 0]
 }
+
+// Writes the rows as the logger does, with " / " between them.
+fn FieldMap.csv(self) -> Text {
+  @rows
+    .map(
+      row => "{row.line}," + row.cells.map(cell => cell.map(value => "{value}") else "").join(",")
+    )
+    .join(" / ")
+}
+
+const ditch_in_cell_0 = "mark 90 0 mark 0 0 mark"
+
+test "a map has each line's latest good pass in order, and owes the lines that have none" {
+  var survey = Survey.new([0, 2, 4], 0)
+  survey.go_to_line(2)
+  _ = survey.play(ditch_in_cell_0)
+  _ = survey.play("mark leave mark mark")
+  survey.go_to_line(0)
+  _ = survey.play(ditch_in_cell_0)
+  survey.go_to_line(0)
+  _ = survey.play("mark 0 0 mark 0 70 mark")
+
+  map = survey.map(0, 5)
+  expect map.csv() == "0,0,0,0,70 / 1,,,, / 2,90,0,0,0 / 3,,,, / 4,,,, / 5,,,,"
+  expect map.owed == [1, 4, 5]
+}
+
+test "a map can be asked for during a pass or a wait" {
+  var survey = Survey.new([0, 2, 4], 0)
+  _ = survey.play(ditch_in_cell_0)
+  survey.press_mark()
+  survey.add_reading(0)
+  expect survey.map(0, 1).owed == [1]
+  expect survey.play("mark 0 90 mark").cells == [90, 0, 0, 0]
+
+  expect survey.play("mark") fails :wrong_mark_count(1)
+  expect survey.map(1, 2).csv() == "1,90,0,0,0 / 2,,,," and survey.map(1, 2).owed == [2]
+  expect survey.play(ditch_in_cell_0) fails :no_line_chosen
+}
+
+test "a flagged repeat leaves its line's good pass in the map" {
+  var survey = Survey.new([0, 2, 4], 0)
+  _ = survey.play(ditch_in_cell_0)
+  survey.go_to_line(0)
+  expect survey.play("mark 7 mark") fails :wrong_mark_count(2)
+  expect survey.map(0, 0).csv() == "0,90,0,0,0" and survey.map(0, 0).owed.is_empty()
+}
+
+test "a map has from 1 to 10,000 lines" {
+  survey = Survey.new([0, 1], 0)
+  highest = u32.max_value()
+  expect survey.map(1, 0) fails :lines_backward
+  expect survey.map(highest, 0) fails :lines_backward
+  expect survey.map(0, 10_000) fails :too_many_lines
+  expect survey.map(0, highest) fails :too_many_lines
+  expect survey.map(1, 10_000).rows.size == 10_000
+  expect survey.map(highest, highest).owed == [4_294_967_295]
+}
