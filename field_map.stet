@@ -17,38 +17,80 @@ pub data FieldMap {
 
   // The lines that have no good pass, in order. Their rows are blank.
   owed: List<Int>,
+
+  // The lag that the rows were moved to correct, in cells. It's none, and nothing was moved, if no
+  // lag was given and either direction had none.
+  lag: Int?,
+
+  // How many lags were measured each way. None are if the lag was given.
+  outward_lag_count: Int,
+  homeward_lag_count: Int,
 }
 
 // Why a request for a map is refused.
-pub type NoMap = lines_backward | too_many_lines
+pub type NoMap = lines_backward | too_many_lines | lag_too_large
 
 // Returns the map of the lines from `first` to `last`, including both. It can be asked for at any
-// time, and changes nothing in the survey.
-export fn Survey.map(self, first: u32, last: u32) -> FieldMap fails NoMap {
+// time, and changes nothing in the survey. The lag is measured from those lines alone, unless
+// `given_lag` has a value.
+export fn Survey.map(self, first: u32, last: u32, given_lag: Int? = none) -> FieldMap fails NoMap {
   if first > last { fail :lines_backward }
 
   count = Int(last) - first + 1
   if count > max_map_lines { fail :too_many_lines }
+  if given_lag is some(cells) and not -Int(@max_lag) <= cells <= @max_lag { fail :lag_too_large }
 
   unmoved = List.filled_by(count, at => @unmoved_row(first + at))
-  draw(first, unmoved, @marks[@marks.size - 1])
+  draw(first, unmoved, @marks[@marks.size - 1], @max_lag, given_lag.map(cells => lag.Offset(cells)))
 }
 
 // Returns none if the line is owed.
 fn Survey.unmoved_row(self, line: Int) -> List<Int?>? { copy try @unshifted.get(line) }
 
 // This isn't given the survey, so nothing but the map's own rows can have a say in it.
-fn draw(first: u32, unmoved: [List<Int?>?], width: u32) -> FieldMap {
+fn draw(
+  first: u32,
+  unmoved: [List<Int?>?],
+  width: u32,
+  max_lag: u32,
+  given_lag: lag.Offset?,
+) -> FieldMap {
+  lags = if given_lag is none { lags_between(first, unmoved, max_lag) } else { List<Measured>() }
+  outward = lags.filter(measured => measured.line % 2 == 0).map(measured => measured.cells)
+  homeward = lags.filter(measured => measured.line % 2 == 1).map(measured => measured.cells)
+  map_lag = given_lag else lag.mean_of_medians(outward, homeward)
+
   var rows = List<MapRow>(), owed = List<Int>()
   for at, row in unmoved {
     line = first + at
     if row is some(cells) {
-      rows.push(MapRow { line, cells })
+      rows.push(MapRow { line, cells: lag.shifted(cells, lag.share(map_lag else 0, line)) })
     } else {
       rows.push(MapRow { line, cells: List<Int?>.filled(width, none) })
       owed.push(line)
     }
   }
 
-  FieldMap { rows, owed }
+  FieldMap {
+    rows,
+    owed,
+    lag: map_lag.map(cells => Int(cells)),
+    outward_lag_count: outward.size,
+    homeward_lag_count: homeward.size,
+  }
+}
+
+// Measures each row against the one before it.
+fn lags_between(first: u32, rows: [List<Int?>?], max_lag: u32) -> List<Measured> {
+  var lags = List<Measured>()
+  for at in 1..rows.size {
+    previous = rows[at - 1] else continue
+    row = rows[at] else continue
+    line = first + at
+    if lag.measure(previous, row, line, max_lag) is some(cells) {
+      lags.push(Measured { line, cells })
+    }
+  }
+
+  lags
 }

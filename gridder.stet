@@ -342,6 +342,5 @@ fn Survey.reason_to_repeat(self, walked: Pass) -> Repeat? {
 fn Survey.measure_lag(self, cells: [Int?]) -> lag.Offset? {
   proved require cells.size == @width()
 
-  offset = try lag.find_offset(try @unshifted.get(@line - 1), cells, @max_lag)
-  if @direction() is :outward { offset } else { -offset }
+  lag.measure(try @unshifted.get(@line - 1), cells, @line, @max_lag)
 }

@@ -391,3 +391,72 @@ test "a map has from 1 to 10,000 lines" {
   expect survey.map(1, 10_000).rows.size == 10_000
   expect survey.map(highest, highest).owed == [4_294_967_295]
 }
+
+// Walks these lines of 40 cells, each with a ditch of 100, 300, 100 around its peak.
+fn survey_with_peaks(peaks: [Int], order: [u32]) -> Survey {
+  var survey = Survey.new([0, 40], 6)
+  for line in order {
+    survey.go_to_line(line)
+    readings = List.filled_by(40, step => {
+      at = if line % 2 == 0 { step } else { 39 - step }
+      Reading(max(0, 300 - 200 * (at - peaks[line]).abs()))
+    })
+
+    _ = survey.walk([readings])
+  }
+
+  survey
+}
+
+fn FieldMap.peaks(self) -> List<Int> { @rows.filter_map(row => row.cells.find(300)) }
+
+fn FieldMap.lags(self) -> (Int?, Int, Int) { (@lag, @outward_lag_count, @homeward_lag_count) }
+
+test "a map's lag is measured whichever line was walked first, and both directions are moved" {
+  survey = survey_with_peaks([16, 17, 22, 23], [3, 2, 1, 0])
+  map = survey.map(0, 3)
+  expect map.lags() == (2, 1, 2) and map.peaks() == [15, 18, 21, 24]
+  for row in map.rows {
+    expect row.cells.count(cell => cell is none) == 1
+    expect row.cells[if row.line % 2 == 0 { 39 } else { 0 }] is none
+  }
+
+  expect survey.map(0, 1).lags() == (none, 0, 1) and survey.map(0, 1).peaks() == [16, 17]
+}
+
+test "a map's lag comes from the medians of its own lines" {
+  survey = survey_with_peaks([20, 18, 21, 19, 22, 26], [0, 1, 2, 3, 4, 5])
+  expect survey.map(0, 5).lags() == (3, 2, 3)
+  expect survey.map(0, 5).peaks() == [19, 20, 20, 21, 21, 28]
+  expect survey.map(2, 5).lags() == (1, 1, 2) and survey.map(2, 5).peaks() == [21, 20, 22, 27]
+  expect survey.map(3, 5).lags() == (-1, 1, 1) and survey.map(3, 5).peaks() == [18, 22, 25]
+}
+
+test "no lag is measured across an owed line" {
+  expect survey_with_peaks([20, 18, 0, 19, 22], [0, 1, 3, 4]).map(0, 4).lags() == (3, 1, 1)
+}
+
+test "a given lag takes the place of any that could be measured, even if it's 0" {
+  map = survey_with_peaks([16, 17, 22, 23], [0, 1, 2, 3]).map(0, 3, given_lag: 0)
+  expect map.lags() == (0, 0, 0) and map.peaks() == [16, 17, 22, 23]
+}
+
+fn survey_with_a_detour() -> Survey {
+  var survey = Survey.new([0, 3, 6, 9], 3)
+  _ = survey.play("mark 1 2 3 mark leave 99 rejoin mark 4 5 6 mark")
+  _ = survey.play("mark 9 8 7 mark 6 5 4 mark 3 2 1 mark")
+  survey
+}
+
+test "a given lag moves the values, and not the skipped ground" {
+  map = survey_with_a_detour().map(0, 1, given_lag: 3)
+  expect map.lags() == (3, 0, 0) and map.csv() == "0,-1,0,,,,,2,3, / 1,,,-4,-3,-2,-1,0,1,2"
+}
+
+test "a given lag can't be beyond max_lag, and the lines are checked before it" {
+  survey = survey_with_a_detour()
+  too_large = each(4, -4, Int.max_value(), Int.min_value())
+  expect survey.map(0, 1, given_lag: too_large) fails :lag_too_large
+  expect survey.map(1, 0, given_lag: too_large) fails :lines_backward
+  expect survey.map(0, 10_000, given_lag: too_large) fails :too_many_lines
+}

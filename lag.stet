@@ -65,6 +65,29 @@ pub fn Lags.correction(self) -> Offset {
   }
 }
 
+// Returns the lag of a whole map, from those that were measured each way. The medians leave out the
+// odd false lag, and their mean cancels a slant, as in `Lags.correction`.
+pub fn mean_of_medians(outward: [Offset], homeward: [Offset]) -> Offset? {
+  quarters = try twice_the_median(outward) + try twice_the_median(homeward)
+
+  // Halves go away from 0.
+  if quarters >= 0 { (quarters + 2) / 4 } else { (quarters - 2) / 4 }
+}
+
+// Doubling keeps the mean of two middles exact.
+fn twice_the_median(lags: [Offset]) -> Int? {
+  if lags.is_empty() { return none }
+
+  sorted = lags.sorted()
+  sorted[(sorted.size - 1) / 2] + sorted[sorted.size / 2]
+}
+
+// Returns how far toward the last mark to move a line's row in a map that has this lag. Each pass
+// was late by about half of it, so this puts both directions back on the ground.
+pub fn share(lag: Offset, line: Int) -> Offset {
+  if line % 2 == 0 { -(lag / 2) } else { lag - lag / 2 }
+}
+
 // Moves the values `shift` cells along the row. A blank cell stays blank, because the obstacle is
 // where the marks say it is, and a cell that no value reaches becomes blank.
 pub fn shifted(cells: [Int?], shift: Offset) -> List<Int?> {
@@ -134,6 +157,14 @@ const min_contrast = 10.0
 const max_gain = 4.0
 
 const rounding_error = 1e-9
+
+// Returns how many cells later in its walk `line` met the anomalies of the line before.
+pub fn measure(previous: [Int?], row: [Int?], line: Int, max_lag: u32) -> Offset? {
+  require previous.size == row.size
+
+  offset = try find_offset(previous, row, max_lag)
+  if line % 2 == 0 { offset } else { -offset }
+}
 
 // Returns how many cells further along `row` its anomalies are than they are in `previous`, or none
 // if the rows don't show that, or it's over `max_offset` either way.

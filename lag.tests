@@ -242,3 +242,25 @@ test "the correction is the mean of the two lags, and 0 unless both are known" {
   expect Lags { outward: 6, homeward: -2 }.correction() == 2
   expect Lags { outward: -1, homeward: -2 }.correction() == -1
 }
+
+test mean_of_medians {
+  [], []                  => none
+  [3], []                 => none
+  [], [3]                 => none
+  [2], [3]                => some(3)
+  [-2], [-3]              => some(-3)
+  [1, 0], [0]             => some(0)
+  [1, 0], [0, 1]          => some(1)
+  [-1, 0], [0, -1]        => some(-1)
+  [1, 2], [1, 1]          => some(1)
+  [2, 90, 1], [-90, 4, 4] => some(3)
+}
+
+test share {
+  3, 0  => -1
+  3, 1  => 2
+  -3, 2 => 1
+  -3, 3 => -2
+  1, 0  => 0
+  4, 1  => 2
+}
