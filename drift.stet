@@ -13,8 +13,13 @@ pub fn baseline(cells: [Reading?]) -> Reading? {
       <= 2 * values.count(value => value <= level)
   }
 
-  var values = cells.filter_map(cell => cell)
-  if values.is_empty() { return none }
+  values = cells.filter_map(cell => cell)
+  if values.is_empty() { none } else { median(values) }
+}
+
+// Of two middles, returns the lower.
+pub fn median<T: Copy + Ordered>(take values: List<T>) -> T {
+  require not values.is_empty()
 
   values.sort()
   middle = (values.size - 1) / 2
@@ -22,7 +27,7 @@ pub fn baseline(cells: [Reading?]) -> Reading? {
   values[middle]
 }
 
-proof fn rank_in_sorted(values: [Reading], at: Int) {
+proof fn rank_in_sorted<T: Copy + Ordered>(values: [T], at: Int) {
   require values.is_sorted(), 0 <= at < values.size
   claim values.count(value => value < values[at]) <= at < values.count(value => value <= values[at])
 

@@ -31,21 +31,30 @@ pub data FieldMap {
 pub type NoMap = lines_backward | too_many_lines | lag_too_large
 
 // Returns the map of the lines from `first` to `last`, including both. It can be asked for at any
-// time, and changes nothing in the survey. The lag is measured from those lines alone, unless
-// `given_lag` has a value.
-export fn Survey.map(self, first: u32, last: u32, given_lag: Int? = none) -> FieldMap fails NoMap {
+// time, and changes nothing in the survey. `is_flat` takes the tilt out of each row first. The lag
+// is measured from those lines alone, unless `given_lag` has a value.
+export fn Survey.map(
+  self,
+  first: u32,
+  last: u32,
+  is_flat: Bool = false,
+  given_lag: Int? = none,
+) -> FieldMap fails NoMap {
   if first > last { fail :lines_backward }
 
   count = Int(last) - first + 1
   if count > max_map_lines { fail :too_many_lines }
   if given_lag is some(cells) and not -Int(@max_lag) <= cells <= @max_lag { fail :lag_too_large }
 
-  unmoved = List.filled_by(count, at => @unmoved_row(first + at))
+  unmoved = List.filled_by(count, at => @unmoved_row(first + at, is_flat))
   draw(first, unmoved, @marks[@marks.size - 1], @max_lag, given_lag.map(cells => lag.Offset(cells)))
 }
 
 // Returns none if the line is owed.
-fn Survey.unmoved_row(self, line: Int) -> List<Int?>? { copy try @unshifted.get(line) }
+fn Survey.unmoved_row(self, line: Int, is_flat: Bool) -> List<Int?>? {
+  cells = try @unshifted.get(line)
+  if is_flat { tilt.flattened(cells) } else { copy cells }
+}
 
 // This isn't given the survey, so nothing but the map's own rows can have a say in it.
 fn draw(

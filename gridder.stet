@@ -11,6 +11,7 @@ import ./events { has_no_readings_after, mark_count, was_off_line_after }
 import ./lag { Lags, Measured }
 import ./pace
 import ./pass { Marks, Pass, is_ground_of, press_before }
+import ./tilt
 
 pub type Reading = pace.Reading
 pub type Direction = pass.Direction

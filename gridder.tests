@@ -392,14 +392,15 @@ test "a map has from 1 to 10,000 lines" {
   expect survey.map(highest, highest).owed == [4_294_967_295]
 }
 
-// Walks these lines of 40 cells, each with a ditch of 100, 300, 100 around its peak.
-fn survey_with_peaks(peaks: [Int], order: [u32]) -> Survey {
+// Walks these lines of 40 cells, each with a ditch of 100, 300, 100 around its peak. The
+// instrument drifts by `creep` from each reading to the next.
+fn survey_with_peaks(peaks: [Int], order: [u32], creep: Int = 0) -> Survey {
   var survey = Survey.new([0, 40], 6)
   for line in order {
     survey.go_to_line(line)
     readings = List.filled_by(40, step => {
       at = if line % 2 == 0 { step } else { 39 - step }
-      Reading(max(0, 300 - 200 * (at - peaks[line]).abs()))
+      Reading(max(0, 300 - 200 * (at - peaks[line]).abs()) + creep * step)
     })
 
     _ = survey.walk([readings])
@@ -459,4 +460,23 @@ test "a given lag can't be beyond max_lag, and the lines are checked before it" 
   expect survey.map(0, 1, given_lag: too_large) fails :lag_too_large
   expect survey.map(1, 0, given_lag: too_large) fails :lines_backward
   expect survey.map(0, 10_000, given_lag: too_large) fails :too_many_lines
+}
+
+test "drift during a pass hides the lag, unless the map is flat" {
+  steady = survey_with_peaks([16, 17, 22, 23], [3, 2, 1, 0])
+  drifted = survey_with_peaks([16, 17, 22, 23], [3, 2, 1, 0], creep: 50)
+  expect drifted.map(0, 3).lags() == (none, 0, 0)
+  expect drifted.map(0, 3, is_flat: true) == steady.map(0, 3)
+}
+
+test "a flat map takes the tilt out of a row with a detour" {
+  var survey = Survey.new([0, 6, 8, 14], 0)
+  _ = survey.play("mark 0 1 1 1 2 92 mark leave rejoin mark 4 5 5 6 6 7 mark")
+  expect survey.map(0, 0).csv() == "0,-4,-3,-3,-3,-2,88,,,0,1,1,2,2,3"
+  expect survey.map(0, 0, is_flat: true).csv() == "0,0,1,0,0,0,90,,,0,1,0,1,0,1"
+}
+
+test "a flat map moves the rows that are too short to flatten" {
+  expect survey_with_a_detour().map(0, 1, is_flat: true, given_lag: -3).csv()
+    == "0,,-2,-1,,,,,1,2 / 1,-2,-1,0,1,2,3,4,,"
 }
