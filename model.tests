@@ -1,7 +1,8 @@
 // Compares the library with a slow model of the spec, on any mix of readings and presses.
 
+import random
 import ./events { Event }
-import ./gridder { Reading, Row, Survey }
+import ./gridder { FieldMap, MapRow, Reading, Row, Survey }
 import ./walks { Field, Outcome, Step, take_step }
 
 // The model keeps every good pass as it was before the move, and looks back through them all.
@@ -83,13 +84,76 @@ fn Model.add_row(edit self, ground: [Int?]) -> Row {
     way => @passes.last_where(pass => pass.line % 2 == way and pass.lag is not none)?.lag
   )
   shift = if line % 2 == 0 or latest.size < 2 { 0 } else { latest.sum() / 2 }
+  Row { line, cells: move(cells, shift), baseline: median.map(level => Reading(level)), lag, shift }
+}
+
+fn move(cells: [Int?], shift: Int) -> List<Int?> {
   var moved = List<Int?>()
   moved.grow_by(cells.size, none)
   for at, cell in cells {
     if cells.get(at + shift) is some(some(_)) { moved[at + shift] = cell }
   }
 
-  Row { line, cells: moved, baseline: median.map(level => Reading(level)), lag, shift }
+  moved
+}
+
+// The lags are those of a new survey, in which just the map's lines are walked in order.
+fn Model.map(self, first: Int, last: Int, is_flat: Bool, given_lag: Int?) -> FieldMap {
+  var fresh = Model { marks: @marks, max_lag: @max_lag }, owed = List<Int>()
+  for line in first..=last {
+    var cells = List<Int?>.filled(@marks[@marks.size - 1], none)
+    if @passes.last_where(pass => pass.line == line) is some(pass) {
+      cells = if is_flat { flatten(pass.cells) } else { copy pass.cells }
+    } else {
+      owed.push(line)
+    }
+
+    fresh.line = line
+    lag = if given_lag is none { fresh.lag_of(cells) } else { none }
+    fresh.passes.push(GoodPass { line, cells, lag })
+  }
+
+  ways = [0, 1].map(
+    way => fresh.passes.filter(pass => pass.line % 2 == way).filter_map(pass => pass.lag)
+  )
+  medians = ways.filter_map(lags => exact_median(lags))
+  lag = given_lag else if medians.size == 2 { (medians.sum() / 2.0).round().to_int() } else { none }
+  half = (lag else 0) / 2
+  rows = fresh.passes.map(pass => MapRow {
+    line: pass.line,
+    cells: move(pass.cells, if pass.line % 2 == 0 { -half } else { (lag else 0) - half }),
+  })
+
+  FieldMap { rows, owed, lag, outward_lag_count: ways[0].size, homeward_lag_count: ways[1].size }
+}
+
+fn exact_median(values: [Int]) -> F64? {
+  if values.is_empty() { return none }
+
+  var left = values.sorted()
+  while left.size > 2 { left = copy left[1..left.size - 1] }
+  F64(left.sum()) / F64(left.size)
+}
+
+fn lower_median(values: [Int]) -> Int {
+  values.filter(value => 2 * values.count(other => other <= value) >= values.size).min()
+    else panic("no values")
+}
+
+fn flatten(cells: [Int?]) -> List<Int?> {
+  places = List.filled_by(cells.size, at => at).filter(at => cells[at] is not none)
+  if places.size < 12 { return copy cells }
+
+  thirds = [places.first_items(places.size / 3), places.last_items(places.size / 3)]
+  xs = thirds.map(third => lower_median(third))
+  ys = thirds.map(third => lower_median(third.filter_map(at => cells[at])))
+  level: List<Int?> = List.filled_by(cells.size, at => {
+    height = F64(ys[0] * (xs[1] - at) + ys[1] * (at - xs[0])) / F64(xs[1] - xs[0])
+    try cells[at] - try (height + 0.5).floor().to_int()
+  })
+
+  middle = lower_median(level.filter_map(cell => cell))
+  level.map(cell => try cell - middle)
 }
 
 data Match {
@@ -274,4 +338,53 @@ test "the made-up fields have lag together with each other thing" {
   }
 
   expect seen.size == 9 and seen.all((_, count) => count >= 5)
+}
+
+// Asks for a map after each step, and returns them all.
+fn compare_maps_on_field(seed: Int) -> List<FieldMap> {
+  var field = Field.new(seed), rng = random.new(seed), maps = List<FieldMap>()
+  var survey = Survey.new(field.marks, field.max_lag)
+  var model = Model { marks: field.marks, max_lag: field.max_lag }
+  for _ in 0..20 {
+    _ = compare_step(edit survey, edit model, field.next_step(model.line, model.is_waiting()))
+
+    first = rng.below(model.line + 1) / 2
+    last = first + rng.below(10)
+    is_flat = rng.chance(0.5)
+    given_lag = if rng.chance(0.2) {
+      some(rng.between(-model.max_lag, model.max_lag))
+    } else {
+      none
+    }
+
+    map = survey.map(u32(first), u32(last), is_flat, given_lag)
+    expect map == model.map(first, last, is_flat, given_lag)
+    maps.push(map)
+  }
+
+  maps
+}
+
+test "maps of a survey with lag, detours, flags and repeats agree with the model" (seed: u32) {
+  _ = compare_maps_on_field(seed)
+}
+
+test "the made-up fields give maps with each kind of lag" {
+  var seen = Map<Text, Int>()
+  for seed in 0..30 {
+    for map in compare_maps_on_field(seed) {
+      counts = [map.outward_lag_count, map.homeward_lag_count]
+      lag = map.lag else continue
+      if counts.sum() == 0 {
+        seen.increment("given")
+        continue
+      }
+
+      seen.increment(if lag > 0 { "late" } else if lag < 0 { "early" } else { "zero" })
+      if counts.has(2) { seen.increment("two middles") }
+      if not map.owed.is_empty() { seen.increment("with owed lines") }
+    }
+  }
+
+  expect seen.size == 6 and seen.all((_, count) => count >= 5)
 }
