@@ -1,24 +1,36 @@
 // A small logger, with standard input in place of the serial port and the buttons. Each line of
-// input is a reading, or the name of a button. Rows go to standard output as CSV, each as soon as its
-// pass ends, and messages for the walker go to standard error.
+// input is a reading, the name of a button or a request for a map. Rows go to standard output as CSV,
+// each as soon as its pass ends, and messages for the walker go to standard error.
 #include <ctype.h>
 #include <errno.h>
 #include <inttypes.h>
+#include <limits.h>
+#include <signal.h>
 #include <stdio.h>
 #include <stdlib.h>
 #include <string.h>
+#include <sys/stat.h>
+#include <unistd.h>
 
 #include "gridder.h"
 
-static bool parse_number(const char *text, long long low, long long high, long long *number) {
-  // An instrument may pad its readings, but strtoll would skip line noise such as \r too.
-  text += strspn(text, " \t");
-  if (isspace((unsigned char)*text)) return false;
+// Steps past the number that the text begins with.
+static bool read_number(const char **text, long long low, long long high, long long *number) {
+  // strtoll would skip line noise such as \r.
+  const char *start = *text;
+  if (isspace((unsigned char)*start)) return false;
 
   char *end;
   errno = 0;
-  *number = strtoll(text, &end, 10);
-  return errno == 0 && end != text && *end == '\0' && low <= *number && *number <= high;
+  *number = strtoll(start, &end, 10);
+  *text = end;
+  return errno == 0 && end != start && low <= *number && *number <= high;
+}
+
+static bool parse_number(const char *text, long long low, long long high, long long *number) {
+  // An instrument may pad its readings.
+  text += strspn(text, " \t");
+  return read_number(&text, low, high, number) && *text == '\0';
 }
 
 static void announce_line(const gridder_Survey *survey) {
@@ -32,13 +44,17 @@ static void announce_line(const gridder_Survey *survey) {
   }
 }
 
-static void write_row(const gridder_Row *row) {
-  printf("%" PRId64, row->line);
-  for (size_t i = 0; i < row->cells.size; i++) {
-    putchar(',');
-    if (row->cells.data[i].is_some) printf("%" PRId64, row->cells.data[i].value);
+static void write_csv(FILE *file, int64_t line, const gridder_IntOrNoneList *cells) {
+  fprintf(file, "%" PRId64, line);
+  for (size_t i = 0; i < cells->size; i++) {
+    putc(',', file);
+    if (cells->data[i].is_some) fprintf(file, "%" PRId64, cells->data[i].value);
   }
-  putchar('\n');
+  putc('\n', file);
+}
+
+static void write_row(const gridder_Row *row) {
+  write_csv(stdout, row->line, &row->cells);
 
   // The walker mustn't carry on in the belief that rows are being saved.
   if (fflush(stdout) != 0 || ferror(stdout)) {
@@ -87,10 +103,132 @@ static void end_pass(gridder_Survey *survey, bool *is_complete) {
   announce_line(survey);
 }
 
-// Returns false if the text is neither a reading nor a button. Clears is_complete if it ends a pass
-// for which no line was chosen.
-static bool push(gridder_Survey *survey, const char *text, bool *is_complete) {
+typedef struct {
+  uint32_t first, last;
+  bool is_flat;
+  gridder_IntOrNone lag;
+} MapRequest;
+
+// Steps past the prefix, if the text begins with it.
+static bool skip(const char **text, const char *prefix) {
+  if (strncmp(*text, prefix, strlen(prefix)) != 0) return false;
+  *text += strlen(prefix);
+  return true;
+}
+
+// Reads `map FIRST LAST`, with an optional ` flat` and then an optional ` lag N`.
+static bool parse_map_request(const char *text, MapRequest *request) {
+  long long first, last, lag = 0;
+  if (!skip(&text, "map ") || !read_number(&text, 0, UINT32_MAX, &first)) return false;
+  if (!skip(&text, " ") || !read_number(&text, 0, UINT32_MAX, &last)) return false;
+  bool is_flat = skip(&text, " flat");
+  bool has_lag = skip(&text, " lag ");
+  if (has_lag && !read_number(&text, INT64_MIN, INT64_MAX, &lag)) return false;
+
+  *request = (MapRequest){(uint32_t)first, (uint32_t)last, is_flat, {.is_some = has_lag, .value = lag}};
+  return *text == '\0';
+}
+
+// Returns true once the whole map is on the disk. It closes the descriptor either way.
+static bool write_map(int descriptor, mode_t mode, const gridder_FieldMap *map) {
+  FILE *file = fdopen(descriptor, "w");
+  if (file == NULL) {
+    close(descriptor);
+    return false;
+  }
+
+  // A memory card may have no permissions to set, and can hold the map all the same.
+  (void)fchmod(descriptor, mode);
+
+  // A limit on the size of files would otherwise end the survey.
+  void (*handler)(int) = signal(SIGXFSZ, SIG_IGN);
+  for (size_t i = 0; i < map->rows.size && !ferror(file); i++) {
+    write_csv(file, map->rows.data[i].line, &map->rows.data[i].cells);
+  }
+  bool is_written = fflush(file) == 0 && !ferror(file) && fsync(descriptor) == 0;
+  if (fclose(file) != 0) is_written = false;
+  signal(SIGXFSZ, handler);
+  return is_written;
+}
+
+// Writes a draft beside the file and renames it, so that a failure leaves any earlier map whole.
+static bool save_map(const char *path, const gridder_FieldMap *map) {
+  mode_t mask = umask(0);
+  umask(mask);
+  mode_t mode = 0666 & ~mask;
+
+  // Renaming would replace a link, a device or a read-only file as readily as anything else.
+  char target[PATH_MAX];
+  struct stat earlier;
+  if (stat(path, &earlier) == 0) {
+    if (!S_ISREG(earlier.st_mode) || access(path, W_OK) != 0 || !realpath(path, target)) return false;
+    path = target;
+    mode = earlier.st_mode & 0777;
+  }
+
+  char draft[PATH_MAX];
+  const char *slash = strrchr(path, '/');
+  int folder_size = slash == NULL ? 0 : (int)(slash - path) + 1;
+  if (snprintf(draft, PATH_MAX, "%.*s.map-XXXXXX", folder_size, path) >= PATH_MAX) return false;
+  int descriptor = mkstemp(draft);
+  if (descriptor < 0) return false;
+
+  if (write_map(descriptor, mode, map) && rename(draft, path) == 0) return true;
+  unlink(draft);
+  return false;
+}
+
+static void describe_map(MapRequest request, const gridder_FieldMap *map) {
+  fprintf(stderr, "Mapped lines %" PRIu32 " to %" PRIu32 ": ", request.first, request.last);
+  if (map->lag.is_some) {
+    fprintf(stderr, "lag %" PRId64, map->lag.value);
+  } else {
+    fprintf(stderr, "no lag");
+  }
+  if (request.lag.is_some) {
+    fprintf(stderr, " (given).\n");
+  } else {
+    fprintf(stderr, " (%" PRId64 " outward, %" PRId64 " homeward).\n", map->outward_lag_count,
+            map->homeward_lag_count);
+  }
+}
+
+static void list_owed_lines(const gridder_IntList *owed) {
+  for (size_t i = 0; i < owed->size; i++) {
+    size_t start = i;
+    while (i + 1 < owed->size && owed->data[i + 1] == owed->data[i] + 1) i++;
+    fprintf(stderr, "%s%" PRId64, start == 0 ? "Still to walk: " : ", ", owed->data[start]);
+    if (i > start) fprintf(stderr, "-%" PRId64, owed->data[i]);
+  }
+  if (owed->size > 0) fprintf(stderr, ".\n");
+}
+
+// Returns the reason if the request is refused, or else NULL.
+static const char *make_map(const gridder_Survey *survey, const char *path, MapRequest request) {
+  if (path == NULL) return "no file was named";
+
+  gridder_FieldMapOrNoMap map =
+      gridder_Survey_map(survey, request.first, request.last, request.is_flat, request.lag);
+  if (map.kind == gridder_FieldMapOrNoMap_failed) {
+    if (map.failed == gridder_NoMap_lines_backward) return "the lines are backward";
+    if (map.failed == gridder_NoMap_too_many_lines) return "too many lines";
+    return "the lag is too large";
+  }
+
+  bool is_saved = save_map(path, &map.ok);
+  if (is_saved) {
+    describe_map(request, &map.ok);
+    list_owed_lines(&map.ok.owed);
+  }
+  gridder_drop_FieldMap(&map.ok);
+  return is_saved ? NULL : "the file can't be written";
+}
+
+// Returns false if the text is garbled. Clears is_complete if it ends a pass for which no line was
+// chosen, or asks for a map that's refused.
+static bool push(gridder_Survey *survey, const char *map_path, const char *text, bool *is_complete) {
   long long number;
+  MapRequest request;
   if (parse_number(text, INT32_MIN, INT32_MAX, &number)) {
     gridder_Survey_add_reading(survey, (int32_t)number);
   } else if (strcmp(text, "mark") == 0) {
@@ -104,6 +242,12 @@ static bool push(gridder_Survey *survey, const char *text, bool *is_complete) {
   } else if (strncmp(text, "line ", 5) == 0 && parse_number(text + 5, 0, UINT32_MAX, &number)) {
     gridder_Survey_go_to_line(survey, (uint32_t)number);
     announce_line(survey);
+  } else if (parse_map_request(text, &request)) {
+    const char *refusal = make_map(survey, map_path, request);
+    if (refusal != NULL) {
+      fprintf(stderr, "No map: %s.\n", refusal);
+      *is_complete = false;
+    }
   } else {
     return false;
   }
@@ -111,7 +255,7 @@ static bool push(gridder_Survey *survey, const char *text, bool *is_complete) {
 }
 
 // Returns false if anything was lost. Noise on the cable doesn't stop the survey.
-static bool log_survey(gridder_Survey *survey) {
+static bool log_survey(gridder_Survey *survey, const char *map_path) {
   bool is_complete = true;
   char *text = NULL;
   size_t capacity = 0;
@@ -123,7 +267,7 @@ static bool log_survey(gridder_Survey *survey) {
 
     // A zero byte from the cable would otherwise end the text early, and make 1234 read as 12.
     bool has_zero_byte = strlen(text) != (size_t)size;
-    if (size == 0 || (!has_zero_byte && push(survey, text, &is_complete))) continue;
+    if (size == 0 || (!has_zero_byte && push(survey, map_path, text, &is_complete))) continue;
     fprintf(stderr, "Ignored input line %lld, which is garbled.\n", number);
     is_complete = false;
   }
@@ -141,8 +285,8 @@ static bool log_survey(gridder_Survey *survey) {
 }
 
 static _Noreturn void exit_with_usage(void) {
-  fprintf(stderr, "Usage: logger MAX_LAG MARK...\n"
-                  "Both are in cells. Give two or more marks, which rise from 0.\n");
+  fprintf(stderr, "Usage: logger [--map FILE] MAX_LAG MARK...\n"
+                  "The numbers are in cells. Give two or more marks, which rise from 0.\n");
   exit(2);
 }
 
@@ -153,6 +297,13 @@ static uint32_t parse_cells(const char *argument) {
 }
 
 int main(int argc, char **argv) {
+  const char *map_path = NULL;
+  if (argc >= 3 && strcmp(argv[1], "--map") == 0) {
+    map_path = argv[2];
+    argc -= 2;
+    argv += 2;
+  }
+
   if (argc < 3) exit_with_usage();
   uint32_t max_lag = parse_cells(argv[1]);
   size_t mark_count = (size_t)argc - 2;
@@ -162,7 +313,7 @@ int main(int argc, char **argv) {
   gridder_SurveyOrBadMarks made = gridder_Survey_new((gridder_U32Slice){marks, mark_count}, max_lag);
   if (made.kind == gridder_SurveyOrBadMarks_failed) exit_with_usage();
 
-  bool is_complete = log_survey(&made.ok);
+  bool is_complete = log_survey(&made.ok, map_path);
   gridder_drop_Survey(&made.ok);
   return is_complete ? 0 : 1;
 }

@@ -1,0 +1,146 @@
+"""Asks the built logger, whose path is in LOGGER, for maps."""
+
+import os
+import pathlib
+import subprocess
+import tempfile
+import unittest
+
+LOGGER = os.path.abspath(os.environ["LOGGER"])
+
+OUT = "mark 90 0 mark 0 0 mark end"
+DETOUR = """mark 1 2 3 mark leave 99 rejoin mark 4 5 6 mark end
+            mark 9 8 7 mark 6 5 4 mark 3 2 1 mark end"""
+
+
+def ditches(peaks, order, creep=0):
+    """Walks lines of 40 cells, with drift of `creep` from each reading to the next."""
+    events = []
+    for line in order:
+        cells = range(40)[:: -1 if line % 2 else 1]
+        readings = [max(0, 300 - 200 * abs(at - peaks[line])) + creep * i for i, at in enumerate(cells)]
+        events += [f"line_{line}", "mark", *map(str, readings), "mark", "end"]
+    return " ".join(events)
+
+
+class MapCase(unittest.TestCase):
+    def setUp(self):
+        folder = tempfile.TemporaryDirectory()
+        self.addCleanup(folder.cleanup)
+        self.folder = pathlib.Path(folder.name)
+        self.file = self.folder / "m.csv"
+
+    def log(self, arguments, events, exit_code=0, path="m.csv", **options):
+        """An underscore in an event stands for a space. Returns the messages about maps."""
+        self.done = subprocess.run(
+            [LOGGER, *([] if path is None else ["--map", path]), *arguments.split()],
+            input="".join(event.replace("_", " ") + "\n" for event in events.split()),
+            text=True,
+            capture_output=True,
+            cwd=self.folder,
+            **options,
+        )
+        self.assertEqual(self.done.returncode, exit_code)
+        messages = self.done.stderr.splitlines()
+        return [text for text in messages if not text.startswith(("Walk", "Saved", "Choose"))]
+
+    def rows(self):
+        return self.file.read_text().splitlines()
+
+    def peaks(self):
+        return [row.split(",")[1:].index("300") for row in self.rows()]
+
+
+class MapTest(MapCase):
+    def test_the_map_has_the_latest_passes_in_order_and_the_walker_is_told_what_is_owed(self):
+        events = f"""line_2 {OUT} mark leave mark mark end line_0 {OUT}
+                     line_0 mark 0 0 mark 0 70 mark end map_0_5"""
+        self.assertEqual(
+            self.log("0 0 2 4", events),
+            ["Mapped lines 0 to 5: no lag (0 outward, 0 homeward).", "Still to walk: 1, 4-5."],
+        )
+        self.assertEqual(self.file.read_text(), "0,0,0,0,70\n1,,,,\n2,90,0,0,0\n3,,,,\n4,,,,\n5,,,,\n")
+        self.assertEqual(self.done.stdout, "2,90,0,0,0\n3,,,,\n0,90,0,0,0\n0,0,0,0,70\n")
+
+    def test_a_map_disturbs_neither_a_pass_nor_a_wait(self):
+        events = f"{OUT} mark 0 0 map_0_1 mark 0 90 mark end mark end map_1_2 {OUT}"
+        self.assertEqual(
+            self.log("0 0 2 4", events, exit_code=1),
+            [
+                "Mapped lines 0 to 1: no lag (0 outward, 0 homeward).",
+                "Still to walk: 1.",
+                "REPEAT: wrong number of marks (1).",
+                "Mapped lines 1 to 2: no lag (0 outward, 0 homeward).",
+                "Still to walk: 2.",
+                "REPEAT: no line was chosen.",
+            ],
+        )
+        self.assertEqual(self.done.stdout, "0,90,0,0,0\n1,90,0,0,0\n")
+        self.assertEqual(self.rows(), ["1,90,0,0,0", "2,,,,"])
+
+    def test_the_lag_is_measured(self):
+        backward = ditches([16, 17, 22, 23], [3, 2, 1, 0])
+        uneven = ditches([20, 18, 21, 19, 22, 26], range(6))
+        for events, first, last, lag, peaks in [
+            (backward, 0, 3, "lag 2 (1 outward, 2 homeward)", [15, 18, 21, 24]),
+            (backward, 0, 1, "no lag (0 outward, 1 homeward)", [16, 17]),
+            (uneven, 0, 5, "lag 3 (2 outward, 3 homeward)", [19, 20, 20, 21, 21, 28]),
+            (uneven, 2, 5, "lag 1 (1 outward, 2 homeward)", [21, 20, 22, 27]),
+            (uneven, 3, 5, "lag -1 (1 outward, 1 homeward)", [18, 22, 25]),
+        ]:
+            with self.subTest(lag):
+                messages = self.log("6 0 40", f"{events} map_{first}_{last}")
+                self.assertEqual(messages, [f"Mapped lines {first} to {last}: {lag}."])
+                self.assertEqual(self.peaks(), peaks)
+
+    def test_a_flat_map_finds_the_lag_that_drift_hid(self):
+        walk = ([16, 17, 22, 23], [3, 2, 1, 0])
+        steady = (self.log("6 0 40", f"{ditches(*walk)} map_0_3"), self.rows())
+        drifted = ditches(*walk, creep=50)
+        self.assertEqual(
+            self.log("6 0 40", f"{drifted} map_0_3"),
+            ["Mapped lines 0 to 3: no lag (0 outward, 0 homeward)."],
+        )
+        self.assertEqual((self.log("6 0 40", f"{drifted} map_0_3_flat"), self.rows()), steady)
+
+    def test_the_lag_can_be_given(self):
+        for request, lag, rows in [
+            ("lag_3", 3, ["0,-1,0,,,,,2,3,", "1,,,-4,-3,-2,-1,0,1,2"]),
+            ("flat_lag_-3", -3, ["0,,-2,-1,,,,,1,2", "1,-2,-1,0,1,2,3,4,,"]),
+        ]:
+            with self.subTest(request):
+                messages = self.log("3 0 3 6 9", f"{DETOUR} map_0_1_{request}")
+                self.assertEqual(messages, [f"Mapped lines 0 to 1: lag {lag} (given)."])
+                self.assertEqual(self.rows(), rows)
+
+    def test_a_refused_or_garbled_request_leaves_the_file_alone(self):
+        garbled = """map map_ map_0 map_0_ map_0_1_ map__0_1 map_0__1 map_0_1_2 map_0_1flat map_0_1_flatx
+                     map_0_1_lag map_0_1_lag_ map_0_1_lag_x map_0_1_lag__1 map_0_1_lag_1.5 map_0_1_lag_3_flat
+                     map_0_1_flat_flat map_0_1_lag_1_lag_1 map_-1_1 map_0_4294967296 _map_0_1 map0_1
+                     map_0_1_lag_9223372036854775808"""
+        for request, message in [
+            ("map_0_1_lag_-4", "No map: the lag is too large."),
+            ("map_0_1_lag_4294967297", "No map: the lag is too large."),
+            ("map_0_1_lag_-9223372036854775808", "No map: the lag is too large."),
+            ("map_1_0_lag_9", "No map: the lines are backward."),
+            ("map_0_10000", "No map: too many lines."),
+            ("map_0_4294967295_lag_9", "No map: too many lines."),
+            *[(text, "Ignored input line 1, which is garbled.") for text in garbled.split()],
+        ]:
+            with self.subTest(request):
+                self.file.write_text("earlier")
+                self.assertEqual(self.log("3 0 3 6 9", f"{request} {DETOUR}", exit_code=1), [message])
+                self.assertEqual((self.rows(), self.done.stdout.count("\n")), (["earlier"], 2))
+
+    def test_a_map_of_10000_lines_can_follow_a_refusal(self):
+        messages = self.log("3 0 3 6 9", f"{DETOUR} map_0_10000 map_1_10000", exit_code=1)
+        self.assertEqual(messages[-1], "Still to walk: 2-10000.")
+        self.assertEqual([int(row.split(",")[0]) for row in self.rows()], list(range(1, 10001)))
+
+    def test_a_missing_file_name_is_the_first_reason(self):
+        self.assertEqual(self.log("0 0 2", "map_1_0", 1, path=None), ["No map: no file was named."])
+
+    def test_the_option_needs_a_file_and_comes_first(self):
+        for arguments in ["--map", "--map m.csv", "--map 0 0 2", "0 0 2 --map m.csv"]:
+            with self.subTest(arguments):
+                self.log(arguments, "", exit_code=2, path=None)
