@@ -1,10 +1,14 @@
 """Asks the built logger, whose path is in LOGGER, for maps."""
 
+import math
 import os
 import pathlib
+import resource
 import subprocess
 import tempfile
 import unittest
+
+import simulated_field as field
 
 LOGGER = os.path.abspath(os.environ["LOGGER"])
 
@@ -144,3 +148,78 @@ class MapTest(MapCase):
         for arguments in ["--map", "--map m.csv", "--map 0 0 2", "0 0 2 --map m.csv"]:
             with self.subTest(arguments):
                 self.log(arguments, "", exit_code=2, path=None)
+
+
+class FileTest(MapCase):
+    UNWRITABLE = "No map: the file can't be written."
+
+    def test_a_file_that_cannot_be_written_is_the_last_reason(self):
+        os.mkfifo(self.folder / "pipe")
+        (self.folder / "folder").mkdir()
+        for path in ["missing/m.csv", "pipe", "folder", "", "x" * 300, "x/" * 3000]:
+            with self.subTest(path[:20]):
+                self.assertEqual(
+                    self.log("0 0 2 4", f"map_0_1_lag_1 map_0_1 {OUT}", exit_code=1, path=path),
+                    ["No map: the lag is too large.", self.UNWRITABLE],
+                )
+                self.assertEqual(self.done.stdout, "0,90,0,0,0\n")
+                self.assertEqual(sorted(os.listdir(self.folder)), ["folder", "pipe"])
+
+    def test_the_earlier_map_stays_whole_if_the_next_runs_out_of_room(self):
+        def limit_files():
+            resource.setrlimit(resource.RLIMIT_FSIZE, (100, 100))
+
+        # The shorter map only fails as it's flushed.
+        for last in [50, 9999]:
+            with self.subTest(last):
+                events = f"{OUT} map_0_0 map_0_{last} {OUT}"
+                messages = self.log("0 0 2 4", events, exit_code=1, preexec_fn=limit_files)
+                self.assertEqual(messages[1:], [self.UNWRITABLE])
+                self.assertEqual((self.rows(), os.listdir(self.folder)), (["0,90,0,0,0"], ["m.csv"]))
+                self.assertEqual(self.done.stdout.count("\n"), 2)
+
+    def test_the_file_is_left_alone_until_a_map_is_asked_for(self):
+        self.file.write_text("earlier")
+        self.log("0 0 2 4", OUT)
+        self.assertEqual(self.rows(), ["earlier"])
+
+    def test_a_new_file_has_the_usual_permissions_and_an_old_one_keeps_its_own(self):
+        self.log("0 0 2", "map_0_0", umask=0o027)
+        self.assertEqual(self.file.stat().st_mode & 0o777, 0o640)
+        self.log("0 0 2", "map_0_0", umask=0o002)
+        self.assertEqual(self.file.stat().st_mode & 0o777, 0o640)
+
+    def test_a_link_to_an_earlier_map_is_followed(self):
+        self.file.write_text("earlier")
+        (self.folder / "link").symlink_to("m.csv")
+        self.log("0 0 2", "map_0_0", path="link")
+        self.assertEqual(self.rows(), ["0,,"])
+
+
+class FieldTest(MapCase):
+    def error(self, seed, options):
+        """The map's root mean square error, against the ground itself."""
+        events = " ".join(str(event).replace(" ", "_") for event in field.log(seed))
+        self.log("12 0 40 80 120", f"{events} map_0_{field.LINES - 1}{options}")
+        squares = [
+            (int(cell) - field.anomaly(line, at + 0.5)) ** 2
+            for line, row in enumerate(self.rows())
+            for at, cell in enumerate(row.split(",")[1:])
+            if cell
+        ]
+        return math.sqrt(sum(squares) / len(squares))
+
+    def test_the_map_is_put_back_on_the_ground(self):
+        for seed in range(10):
+            unmoved = self.error(seed, "_lag_0")
+            for options in ["", "_flat"]:
+                with self.subTest(seed=seed, options=options):
+                    self.assertLess(self.error(seed, options), 0.6 * unmoved)
+
+    def test_the_most_lines_that_a_map_can_have(self):
+        events = ditches([19, 21] * 5000, range(10000), creep=50)
+        self.assertEqual(
+            self.log("6 0 40", f"{events} map_0_9999_flat"),
+            ["Mapped lines 0 to 9999: lag -2 (4999 outward, 5000 homeward)."],
+        )
+        self.assertEqual(self.peaks(), [20] * 10000)
