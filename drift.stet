@@ -20,6 +20,10 @@ pub fn baseline(cells: [Reading?]) -> Reading? {
 // Of two middles, returns the lower.
 pub fn median<T: Copy + Ordered>(take values: List<T>) -> T {
   require not values.is_empty()
+  claim (old values).has(result)
+  claim 2 * (old values).count(value => value < result)
+    < (old values).size
+    <= 2 * (old values).count(value => value <= result)
 
   values.sort()
   middle = (values.size - 1) / 2
@@ -38,5 +42,18 @@ proof fn rank_in_sorted<T: Copy + Ordered>(values: [T], at: Int) {
 }
 
 pub fn subtract(cells: [Reading?], level: Reading?) -> List<Int?> {
+  claim is_in_range(result)
+
   cells.map(cell => Int(try cell) - Int(try level))
+}
+
+// Whether the values are no further from 0, or from each other, than two readings can be.
+pub spec fn is_in_range(cells: [Int?]) -> Bool {
+  every cell in cells {
+    if cell is some(value) {
+      value.abs() <= u32.max_value() and every other in cells {
+        if other is some(lower) { value - lower <= u32.max_value() }
+      }
+    }
+  }
 }

@@ -40,6 +40,68 @@ export fn Survey.map(
   is_flat: Bool = false,
   given_lag: Int? = none,
 ) -> FieldMap fails NoMap {
+  claim if first > last {
+    fails :lines_backward
+  } else if last - first >= 10_000 {
+    fails :too_many_lines
+  } else if given_lag is some(cells) and cells.abs() > @max_lag {
+    fails :lag_too_large
+  } else {
+    succeeds
+  }
+
+  // Each line has one row, in order, and they're all of one size.
+  claim if succeeds {
+    result.rows.size == last - first + 1
+      and every at, row in result.rows { row.line == first + at and row.cells.size == @width() }
+  }
+
+  // A line is owed just if it has no good pass.
+  claim if succeeds {
+    every line: Int {
+      result.owed.has(line) == (first <= line <= last and not @unshifted.has(line))
+    }
+  }
+
+  claim if succeeds { is_rising(result.owed) }
+
+  // A row is its line's latest good pass, flattened if that was asked for, and moved by its share.
+  claim if succeeds {
+    every row in result.rows {
+      if @unshifted.get(row.line) is some(kept) {
+        shift = share_of(result.lag else 0, row.line)
+        if is_flat {
+          is_moved(row.cells, tilt.flattened(kept), shift)
+        } else {
+          is_moved(row.cells, kept, shift)
+        }
+      }
+    }
+  }
+
+  // Ground that was skipped, or never walked, stays blank.
+  claim if succeeds {
+    every row in result.rows {
+      every at, cell in row.cells {
+        if cell is not none {
+          @unshifted.get(row.line) is some(kept) and kept[at] is not none
+        }
+      }
+    }
+  }
+
+  // Unless the lag is given, no row is moved on the evidence of one direction alone.
+  claim if succeeds {
+    if given_lag is not none {
+      result.lag == given_lag and result.outward_lag_count == 0 and result.homeward_lag_count == 0
+    } else {
+      (result.lag is not none) == (result.outward_lag_count > 0 and result.homeward_lag_count > 0)
+    }
+  }
+
+  // No row is moved too far.
+  claim if succeeds and result.lag is some(cells) { cells.abs() <= @max_lag }
+
   if first > last { fail :lines_backward }
 
   count = Int(last) - first + 1
@@ -48,6 +110,31 @@ export fn Survey.map(
 
   unmoved = List.filled_by(count, at => @unmoved_row(first + at, is_flat))
   draw(first, unmoved, @marks[@marks.size - 1], @max_lag, given_lag.map(cells => lag.Offset(cells)))
+}
+
+spec fn is_rising(lines: [Int]) -> Bool {
+  every at in 1..lines.size { lines[at - 1] < lines[at] }
+}
+
+// How far toward the last mark a line's row belongs. The two directions' moves make up the lag.
+spec fn share_of(cells: Int, line: Int) -> Int {
+  if line % 2 == 0 {
+    -cells.sign() * (cells.abs() / 2)
+  } else {
+    cells.sign() * ((cells.abs() + 1) / 2)
+  }
+}
+
+// Whether each cell has the value from `shift` cells away, if both places were walked.
+spec fn is_moved(row: [Int?], cells: [Int?], shift: Int) -> Bool {
+  row.size == cells.size and every at in 0..row.size {
+    row[at]
+      == if cells[at] is not none and 0 <= at - shift < cells.size {
+        cells[at - shift]
+      } else {
+        none
+      }
+  }
 }
 
 // Returns none if the line is owed.
@@ -64,6 +151,27 @@ fn draw(
   max_lag: u32,
   given_lag: lag.Offset?,
 ) -> FieldMap {
+  proved require every row in unmoved {
+    if row is some(cells) { cells.size == width }
+  }
+
+  claim result.rows.size == unmoved.size
+  claim every at, row in result.rows {
+    row.line == first + at
+      and if unmoved[at] is some(cells) {
+        is_moved(row.cells, cells, share_of(result.lag else 0, first + at))
+      } else {
+        row.cells.size == width and every cell in row.cells { cell is none }
+      }
+  }
+
+  claim every line: Int {
+    result.owed.has(line)
+      == (first <= line < first + unmoved.size and unmoved[line - first] is none)
+  }
+
+  claim is_rising(result.owed)
+
   lags = if given_lag is none { lags_between(first, unmoved, max_lag) } else { List<Measured>() }
   outward = lags.filter(measured => measured.line % 2 == 0).map(measured => measured.cells)
   homeward = lags.filter(measured => measured.line % 2 == 1).map(measured => measured.cells)
@@ -91,6 +199,12 @@ fn draw(
 
 // Measures each row against the one before it.
 fn lags_between(first: u32, rows: [List<Int?>?], max_lag: u32) -> List<Measured> {
+  proved require every at in 1..rows.size {
+    if rows[at - 1] is some(previous) and rows[at] is some(row) { previous.size == row.size }
+  }
+
+  claim every measured in result { measured.cells.abs() <= max_lag }
+
   var lags = List<Measured>()
   for at in 1..rows.size {
     previous = rows[at - 1] else continue

@@ -64,6 +64,7 @@ pub type Survey {
   unshifted: Map<Int, List<Int?>> = Map(),
 }
   claim every _, cells in @unshifted { cells.size == @width() }
+  claim every _, cells in @unshifted { drift.is_in_range(cells) }
   claim every measured in @lags { measured.cells.abs() <= @max_lag }
   claim every method { @marks == old @marks and @max_lag == old @max_lag }
 

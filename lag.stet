@@ -68,6 +68,13 @@ pub fn Lags.correction(self) -> Offset {
 // Returns the lag of a whole map, from those that were measured each way. The medians leave out the
 // odd false lag, and their mean cancels a slant, as in `Lags.correction`.
 pub fn mean_of_medians(outward: [Offset], homeward: [Offset]) -> Offset? {
+  claim (result is none) == (outward.is_empty() or homeward.is_empty())
+
+  // It's never larger than every lag that was measured.
+  claim if result is some(mean) {
+    outward.any(lag => lag.abs() >= mean.abs()) or homeward.any(lag => lag.abs() >= mean.abs())
+  }
+
   quarters = try twice_the_median(outward) + try twice_the_median(homeward)
 
   // Halves go away from 0.
@@ -76,6 +83,9 @@ pub fn mean_of_medians(outward: [Offset], homeward: [Offset]) -> Offset? {
 
 // Doubling keeps the mean of two middles exact.
 fn twice_the_median(lags: [Offset]) -> Int? {
+  claim (result is none) == lags.is_empty()
+  claim if result is some(twice) { lags.any(lag => 2 * lag.abs() >= twice.abs()) }
+
   if lags.is_empty() { return none }
 
   sorted = lags.sorted()

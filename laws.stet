@@ -131,3 +131,46 @@ fn level_changes_only_the_baseline(
 
   proof_only(identical(survey, drifted) and steady_row is none and drifted_row is none)
 }
+
+// Whether the two surveys have the same latest good pass, or none, for each of these lines.
+spec fn agree_on(a: Survey, b: Survey, first: Int, last: Int) -> Bool {
+  a.marks == b.marks
+    and a.max_lag == b.max_lag
+    and every line in first..=last { a.unshifted.get(line) == b.unshifted.get(line) }
+}
+
+// Returns none if the request is refused.
+fn map_for(survey: Survey, first: u32, last: u32, is_flat: Bool, given_lag: Int?) -> FieldMap? {
+  survey.map(first, last, is_flat, given_lag) catch _ { none }
+}
+
+// A map doesn't depend on any other line, on the lags that were found on the way, or on the pass or
+// the wait in progress.
+fn map_ignores_all_but_its_own_lines(
+  a: Survey,
+  b: Survey,
+  first: u32,
+  last: u32,
+  is_flat: Bool,
+  given_lag: Int?,
+) -> Bool {
+  proved require agree_on(a, b, first, last)
+  claim result
+
+  map_for(a, first, last, is_flat, given_lag) == map_for(b, first, last, is_flat, given_lag)
+}
+
+// What's kept of a good pass doesn't depend on what was walked before it, on its line or any other.
+// Nor does a later pass of another line change it, as `end_pass` claims. So two walks with the same
+// latest good passes agree on those lines, whatever their order.
+fn kept_row_ignores_the_past(take a: Survey, take b: Survey, pass: Pass) -> Bool {
+  require a.marks == b.marks, a.line == b.line, not a.is_waiting, not b.is_waiting
+  claim result
+
+  line = a.line
+  a_row = row_for(edit a, pass)
+  b_row = row_for(edit b, pass)
+  if a_row is none { return b_row is none }
+
+  a.unshifted.get(line) == b.unshifted.get(line)
+}

@@ -44,8 +44,8 @@ test "a horseshoe on level ground stays as it is" {
 
 test "halves of the line's height go up on both sides of 0" {
   near = Point { at: 1, value: 0 }
-  expect [0, 2, 4].map(at => height(near, Point { at: 3, value: 1 }, at)) == [0, 1, 2]
-  expect [0, 2, 4].map(at => height(near, Point { at: 3, value: -1 }, at)) == [1, 0, -1]
+  expect [0, 2, 4].map(at => height(near, Point { at: 9, value: 4 }, at)) == [0, 1, 2]
+  expect [0, 2, 4].map(at => height(near, Point { at: 9, value: -4 }, at)) == [1, 0, -1]
 }
 
 test "the steepest line can be followed to the end of the longest row" {
