@@ -90,13 +90,19 @@ export fn Survey.map(
     }
   }
 
-  // Unless the lag is given, no row is moved on the evidence of one direction alone.
+  // A lag that's given is used as it is. Otherwise there's one just if both counts are above 0.
   claim if succeeds {
     if given_lag is not none {
       result.lag == given_lag and result.outward_lag_count == 0 and result.homeward_lag_count == 0
     } else {
       (result.lag is not none) == (result.outward_lag_count > 0 and result.homeward_lag_count > 0)
     }
+  }
+
+  // So no row is moved on the evidence of one direction alone.
+  claim if succeeds and given_lag is none and result.lag is not none {
+    unmoved_rows = range_list(Int(first), last + 1).map(line => @unmoved_row(line, is_flat))
+    has_lag(first, unmoved_rows, @max_lag, 0) and has_lag(first, unmoved_rows, @max_lag, 1)
   }
 
   // No row is moved too far.
@@ -137,6 +143,17 @@ spec fn is_moved(row: [Int?], cells: [Int?], shift: Int) -> Bool {
   }
 }
 
+// Whether some line, even if `parity` is 0 and odd if it's 1, has a lag against the row before it.
+spec fn has_lag(first: Int, rows: [List<Int?>?], max_lag: u32, parity: Int) -> Bool {
+  any at in 1..rows.size {
+    (first + at) % 2 == parity
+      and rows[at - 1] is some(previous)
+      and rows[at] is some(row)
+      and previous.size == row.size <= u32.max_value()
+      and lag.find_offset(previous, row, max_lag) is not none
+  }
+}
+
 // Returns none if the line is owed.
 fn Survey.unmoved_row(self, line: Int, is_flat: Bool) -> List<Int?>? {
   cells = try @unshifted.get(line)
@@ -171,6 +188,8 @@ fn draw(
   }
 
   claim is_rising(result.owed)
+  claim if result.outward_lag_count > 0 { has_lag(first, unmoved, max_lag, 0) }
+  claim if result.homeward_lag_count > 0 { has_lag(first, unmoved, max_lag, 1) }
 
   lags = if given_lag is none { lags_between(first, unmoved, max_lag) } else { List<Measured>() }
   outward = lags.filter(measured => measured.line % 2 == 0).map(measured => measured.cells)
@@ -204,6 +223,12 @@ fn lags_between(first: u32, rows: [List<Int?>?], max_lag: u32) -> List<Measured>
   }
 
   claim every measured in result { measured.cells.abs() <= max_lag }
+  claim every measured in result {
+    first < measured.line < first + rows.size
+      and rows[measured.line - first - 1] is some(previous)
+      and rows[measured.line - first] is some(row)
+      and lag.find_offset(previous, row, max_lag) is not none
+  }
 
   var lags = List<Measured>()
   for at in 1..rows.size {
