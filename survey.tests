@@ -97,3 +97,34 @@ test "once a line is walked again, what its earlier pass read changes no row" (s
     }
   }
 }
+
+test "a map is the same from just its lines' latest good passes, in any order and at any level" (
+  seed: u32,
+  is_flat: Bool,
+) {
+  (fresh, log) = walk_field(seed)
+  var survey = copy fresh, tidy = fresh, rng = random.new(seed), latest = Map<Int, Step>()
+  first = rng.below(3)
+  last = first + rng.below(10)
+  for (step, _) in log {
+    if take_step(edit survey, step) is :row(row) and first <= row.line <= last {
+      latest[row.line] = step
+    }
+  }
+
+  var lines = latest.keys()
+  rng.shuffle(edit lines)
+  for line in lines {
+    rise = Reading(rng.between(-2_000_000_000, 2_000_000_000))
+    events: List<Event> = latest[line].events.map(event => if event is :reading(value) {
+      :reading(value + rise)
+    } else {
+      event
+    })
+
+    tidy.go_to_line(u32(line))
+    _ = take_step(edit tidy, Step { events })
+  }
+
+  expect tidy.map(u32(first), u32(last), is_flat) == survey.map(u32(first), u32(last), is_flat)
+}
