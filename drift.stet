@@ -27,6 +27,8 @@ pub fn median<T: Copy + Ordered>(take values: List<T>) -> T {
 
   values.sort()
   middle = (values.size - 1) / 2
+
+  // In sorted values, a position says how many are smaller.
   proof rank_in_sorted(values, middle)
   values[middle]
 }

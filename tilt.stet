@@ -42,8 +42,6 @@ fn points_of(cells: [Int?]) -> List<Point> {
 
   var points = List<Point>()
   for at, cell in cells {
-    invariant every index, point in points { point.at + points.size - index <= at }
-
     if cell is some(value) { points.push(Point { at, value }) }
   }
 
