@@ -1,7 +1,9 @@
 # Notes
 
 ## Open questions about the spec
-None.
+- Should flattening take the exact mean of two middles? It takes the lower cell and the lower value, as
+  asked. On a falling row those belong to different cells, so a detour between the two middles of a
+  third leaves some tilt. In tilt.tests, a steady fall of 10 a cell is left at 5. A rising one is flat.
 
 ## Rules that must always hold
 1. Every row has the same number of cells.
@@ -59,3 +61,5 @@ None.
   be written (the logger). Any earlier map stays whole, the survey goes on, and the exit code is 1.
 - The words of `map` have one space between them. FIRST and LAST run from 0 to 4294967295, as in
   `line N`, and a lag has to fit in 64 bits. Anything else is garbled, even if no file was named.
+- The logger writes a map beside FILE and then renames it, so the folder has to be writable. An existing
+  FILE has to be a writable ordinary file, or a link to one, and keeps its permissions.

@@ -1,7 +1,8 @@
 # Field Walk Gridder
 A library for a C logger, which turns the magnetometer readings from a back-and-forth walk into map
 rows. It spreads readings between marks, reverses alternate passes, subtracts each pass's median and
-corrects for lag. Each row is ready as soon as its pass ends.
+corrects for lag. Each row is ready as soon as its pass ends, and the finished map can be asked for at
+any time.
 
 ## Try it
 This builds the library and hosts/c/logger.c, a small logger that reads standard input.
@@ -10,9 +11,9 @@ stet release gridder.stet --lib c -o dist/c
 cc -O2 -iquote dist/c hosts/c/logger.c dist/c/gridder_rt.c dist/c/libgridder.a -pthread -lm -o dist/logger
 ```
 The logger's arguments are the largest lag and then the marks, all in cells. Each line of its input
-is a reading, `mark`, `leave`, `rejoin`, `end` or `line N`. It prints each row as CSV, after its line
-number. It exits with 1 if any input was garbled, a pass was refused because no line was chosen, or the
-last pass was left unfinished.
+is a reading, `mark`, `leave`, `rejoin`, `end`, `line N` or a request for a map. It prints each row as
+CSV, after its line number. It exits with 1 if any input was garbled, a pass was refused because no line
+was chosen, a map was refused, or the last pass was left unfinished.
 ```sh
 printf '%s\n' mark 50 52 mark 90 90 50 50 mark end  mark 20 60 mark leave 7 rejoin mark end |
   dist/logger 0 0 2 4 2>/dev/null
@@ -33,6 +34,36 @@ python3 hosts/c/simulated_field.py | dist/logger 12 0 40 80 120 > dist/map.csv
   on, or any other. Until you do, every pass is refused, since the readings can't show where you went.
   The logger asks again at the first mark of each such pass. You can also choose a line at any other
   time, to redo one or to leave one until later.
+
+## The finished map
+Put `--map FILE` before the logger's other arguments. The input `map FIRST LAST` then replaces FILE with
+one row for each of those lines, in order, from its latest good pass. A line that has none is owed, and
+its row is blank. You can ask during a pass or a wait, and the survey goes on as if you hadn't.
+```sh
+printf '%s\n' 'line 2' mark 90 0 mark 0 0 mark end  'line 0' mark 0 0 mark 0 70 mark end  'map 0 4' |
+  dist/logger --map dist/map.csv 0 0 2 4 2>&1 | tail -2
+# Mapped lines 0 to 4: no lag (0 outward, 0 homeward).
+# Still to walk: 1, 3-4.
+cat dist/map.csv
+# 0,0,0,0,70
+# 1,,,,
+# 2,90,0,0,0
+# 3,,,,
+# 4,,,,
+```
+The map has one lag, which is measured afresh between its own rows: the mean of the outward lines'
+median lag and the homeward lines'. Each direction is moved back by half of it, so early rows are
+corrected too. If either direction has no lag, nothing moves.
+
+| Input | What it does |
+|-|-|
+| `map 0 29 flat` | First takes the tilt out of each row that has 12 values or more. Use it if drift during a pass leaves stripes. |
+| `map 0 29 lag 3` | Uses a lag that you know, and measures none. |
+| `map 0 29 flat lag 3` | Does both. They have to come in this order. |
+
+A refusal prints `No map: REASON.` and leaves any earlier map whole. The reason is the first of these
+that applies: `no file was named`, `the lines are backward`, `too many lines` (over 10,000), `the lag is
+too large` (a given one, beyond the largest lag either way) and `the file can't be written`.
 
 ## From C
 ```c
@@ -63,16 +94,24 @@ int main(void) {
     puts("Please choose a line.");  // Then call gridder_Survey_go_to_line.
   }
 
+  // Lines 0 to 9, flat, with the lag measured. To give one, pass {.is_some = true, .value = lag}.
+  gridder_FieldMapOrNoMap map = gridder_Survey_map(survey, 0, 9, true, (gridder_IntOrNone){0});
+  if (map.kind == gridder_FieldMapOrNoMap_ok) {
+    printf("\n%zu rows, %zu owed\n", map.ok.rows.size, map.ok.owed.size);  // 10 rows, 9 owed
+    gridder_drop_FieldMap(&map.ok);
+  }
+
   gridder_drop_Survey(survey);
 }
 ```
 dist/c/gridder.h describes every call. `gridder_Survey_is_waiting_for_line` says whether the walker has
 to choose a line. Readings are 32-bit integers in any unit, taken at a steady rate. Use a survey from
-one thread at a time. It keeps 16 bytes for each cell of the map, and running out of memory ends the
-process, unless the call is inside `gridder_TRY`.
+one thread at a time. It keeps 16 bytes for each cell that's been walked. A map takes up to 32 more for
+each of its cells while it's drawn, and 16 even in an owed row. Running out of memory ends the process,
+unless the call is inside `gridder_TRY`.
 
-Lag is found by correlating each pass with the line before it. Outward rows stay put, and homeward
-rows are moved to fit, which leaves that many cells blank at one end and beside each obstacle.
+Lag is found by correlating each pass with the line before it. As a pass ends, an outward row stays put,
+and a homeward one is moved to fit. A move leaves that many cells blank at one end and beside each obstacle.
 Lag in one direction can't be told from a slanting ditch, so a row is only moved once a lag is known
 in each direction. Line 1 is therefore usually left unmoved.
 
@@ -82,10 +121,21 @@ then matched with a different one that looks like it. A `max_lag` of 0 moves not
 NOTES.md has the details.
 
 ## Limits
-- Outward rows stay where they were walked, so the whole map is displaced outward by the lag of one
-  pass. Until a lag is known in each direction, homeward rows are out of step with them.
-- A pass's baseline is one level. Drift during a pass stays in its row, and a ditch that runs along
-  more than half of a line is taken for that line's baseline.
+Of the finished map:
+- A restart forgets earlier passes. Their lines are owed again, and the next map replaces FILE without
+  them, so name another file.
+- A few lags can mislead. With one or two in a direction, a single false one changes the map's lag, and
+  that moves every row. Look at the counts, and give the lag if you know it.
+- Flattening removes a real slope too, and an anomaly that fills half of a row's first or last third
+  is taken for tilt.
+- A row that falls toward the last mark can keep some of its tilt, if it has a detour in the middle of
+  its first or last third. NOTES.md says why.
+
+Of the rows that are given as each pass ends, and of the passes that go into either:
+- Outward rows stay where they were walked, so all of these rows are displaced outward by the lag of
+  one pass. Until a lag is known in each direction, homeward rows are out of step with them.
+- A pass's baseline is one level. Drift during a pass stays in its row, except in a flat map. A ditch
+  that runs along more than half of a line is taken for that line's baseline.
 - Only the latest lag each way counts, so one false lag can move homeward rows until the next is
   measured in its direction. Nails on neighboring lines look like a narrow ditch, and smooth noise
   matches now and then.
@@ -100,7 +150,7 @@ NOTES.md has the details.
 
 ## What's proved
 These hold for any readings and presses, in every call that returns. The numbers are those of the
-rules in NOTES.md.
+rules in NOTES.md. Up to 7, they're about the rows that are given as each pass ends.
 1. Every row has as many cells as the last mark says.
 2. Every row runs from the first mark to the last. Before the baseline and the lag are corrected, each
    cell is the weighted mean of its share of what was read between its two marks, rounded to a whole
@@ -127,6 +177,17 @@ rules in NOTES.md.
    - Errors don't add up. If three lines are walked in a row and the last two have a lag, the third's
      row doesn't depend on anything before those three passes. Until then, an older lag is still used.
 7. No row is moved unless an outward line and a homeward line each have a lag that hasn't been dropped.
+8. What's kept of a good pass doesn't depend on any earlier one, and only a later good pass of the same
+   line replaces it. Two surveys that have kept the same passes for a map's lines give the same map.
+9. Asking for a map can't change the survey, since the compiler only lets that call read it.
+10. A map has one row for each line, in order, with as many cells as the last mark says.
+    - Each row is its line's kept pass, flattened if that was asked for, and moved by its direction's
+      share of the map's lag. Ground that was skipped stays blank.
+    - A line is owed exactly when it has no good pass, and its row is then blank.
+    - The lag is within `max_lag`. A given one is used as it is. Otherwise there's only a lag if an
+      outward line and a homeward line of the map each have one.
+    - The library refuses a map for just its three reasons, and in their order.
+    - Drift between passes doesn't show, since by 5 it changes nothing that the survey keeps.
 
 `current_line`, `direction`, `marks_pressed` and `is_waiting_for_line` give the line, the direction,
 the count and the wait that `end_pass` would use.
@@ -134,8 +195,8 @@ the count and the wait that `end_pass` would use.
 No index is out of range and no sum overflows, apart from counts that would take centuries to.
 
 The proofs are of the Stet source. They stop at the calls in gridder.h, and don't cover running out of
-memory. Most of the claims are on `Survey.end_pass`. events.stet says what the presses mean, and
-laws.stet has the rules that compare two surveys.
+memory. Most of the claims are on `Survey.end_pass` and `Survey.map`. events.stet says what the presses
+mean, and laws.stet has the rules that compare two surveys.
 
 A released gridder.h lists `Survey`'s four `every method` claims as "not proved". The header is wrong
 about that: `stet prove --list-claims` shows each as proved for every method that it covers, and a
@@ -153,4 +214,8 @@ since a build proves nothing.
 - That search within a whole survey, which is compared with a slow model on made-up fields that have
   detours, uneven marks, flagged and refused passes, and lines walked again. The model has the same
   thresholds, so it can't show that they're well chosen.
-- The C logger and the library as C calls it, on fields of up to a million readings.
+- The values that flattening gives, that every lag in a map is counted, and how the map's lag is worked
+  out from them. The same model checks those, and simulated fields show that the map is nearer the
+  ground for being moved.
+- The C logger and the library as C calls it, on fields of up to a million readings and maps of 10,000
+  lines. That includes its messages, and that a failed save leaves the earlier map whole.
