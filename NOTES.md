@@ -1,9 +1,9 @@
 # Notes
 
 ## Open questions about the spec
-- Should flattening take the exact mean of two middles? It takes the lower cell and the lower value, as
-  asked. On a falling row those belong to different cells, so a detour between the two middles of a
-  third leaves some tilt. In tilt.tests, a steady fall of 10 a cell is left at 5. A rising one is flat.
+- Should filling reach into ground that was skipped? It was asked to fill any blank cell within 3 of a
+  value, but rules 3 and 10 keep skipped ground blank, and the ticket didn't lift them. So it doesn't,
+  and even a detour of one cell is still a hole in a filled map.
 
 ## Rules that must always hold
 1. Every row has the same number of cells.
@@ -22,6 +22,8 @@
 9. Asking for a map changes nothing in the survey, even during a pass or a wait.
 10. In a finished map too, rows have one size and direction, skipped ground stays blank, and drift
     between passes doesn't show.
+11. Filling never changes a cell that has a value, the map's lag and its counts, or the owed lines.
+12. A filled cell holds a value that its own row had, no more than 3 cells away.
 
 ## Other rules
 - Readings before a pass's first mark and after its last are ignored.
@@ -56,6 +58,12 @@
 - If the lag is given, none is measured, and both counts are 0.
 - Outward rows move toward the first mark by half of the lag, rounded toward 0, and homeward rows toward
   the last mark by the rest. A negative lag reverses both.
+- A map is only filled if that's asked for, and then last, after any flattening and the move. Each blank
+  cell of walked ground takes the nearest value that its row had before filling, if that's at most 3
+  cells away. Of two as near, it takes the one toward the first mark, in a homeward row too. The value
+  may come from beyond a mark or a detour. Skipped ground isn't filled, or counted as filled.
+- ` fill` has to end the request, and is garbled anywhere else. Once a filled map is saved, the logger
+  prints `Cells filled: N.`, even for 0, after `Mapped lines …` and before any `Still to walk: …`.
 - A request is refused for the first of these that applies: no file was named (the logger), FIRST is
   above LAST, it's for over 10,000 lines, a given lag is beyond `max_lag` either way, or the file can't
   be written (the logger). Any earlier map stays whole, the survey goes on, and the exit code is 1.

@@ -129,7 +129,8 @@ Of the finished map:
 - Flattening removes a real slope too, and an anomaly that fills half of a row's first or last third
   is taken for tilt.
 - A row that falls toward the last mark can keep some of its tilt, if it has a detour in the middle of
-  its first or last third. NOTES.md says why.
+  its first or last third. Flattening takes the lower of two middle cells and the lower of two middle
+  values, and on a falling row those belong to different cells.
 
 Of the rows that are given as each pass ends, and of the passes that go into either:
 - Outward rows stay where they were walked, so all of these rows are displaced outward by the lag of
