@@ -25,6 +25,9 @@ pub data FieldMap {
   // How many lags were measured each way. None are if the lag was given.
   outward_lag_count: Int,
   homeward_lag_count: Int,
+
+  // How many cells hold a copy of a nearby value. It's 0 unless the map is from `filled_map`.
+  filled_count: Int = 0,
 }
 
 // Why a request for a map is refused.
@@ -116,6 +119,24 @@ export fn Survey.map(
 
   unmoved = List.filled_by(count, at => @unmoved_row(first + at, is_flat))
   draw(first, unmoved, @marks[@marks.size - 1], @max_lag, given_lag.map(cells => lag.Offset(cells)))
+}
+
+// Returns what `map` does, with its small holes closed. Each blank cell takes the nearest value in
+// its own row, if that's at most 3 cells away, and of two the one toward the first mark. Ground
+// that was skipped stays blank. A filled cell is a copy, and not a reading.
+export fn Survey.filled_map(
+  self,
+  first: u32,
+  last: u32,
+  is_flat: Bool = false,
+  given_lag: Int? = none,
+) -> FieldMap fails NoMap {
+  var map = @map(first, last, is_flat, given_lag)
+  for edit row in map.rows {
+    if @unshifted.get(row.line) is some(kept) { map.filled_count += fill_row(edit row.cells, kept) }
+  }
+
+  map
 }
 
 spec fn is_rising(lines: [Int]) -> Bool {

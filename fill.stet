@@ -1,0 +1,32 @@
+// Closes the small holes that correcting for lag leaves in a row.
+
+// How many cells away a value can be copied from.
+const reach = 3
+
+// Gives each blank cell the nearest value that the row had, and returns how many got one. `unmoved`
+// is the row as it was walked, so its blanks are the ground that was skipped, which stays blank.
+pub fn fill_row(edit cells: List<Int?>, unmoved: [Int?]) -> Size {
+  proved require cells.size == unmoved.size
+
+  // Values come from this copy, so that a filled cell fills no other.
+  before = copy cells
+  var count = 0
+  for at, cell in before {
+    if cell is none and unmoved[at] is not none and nearest_value(before, at) is some(value) {
+      cells[at] = value
+      count += 1
+    }
+  }
+
+  count
+}
+
+// Of two that are as near, returns the one toward the first mark.
+fn nearest_value(cells: [Int?], at: Size) -> Int? {
+  for distance in 1..=reach {
+    if cells.get(at - distance) is some(some(value)) { return value }
+    if cells.get(at + distance) is some(some(value)) { return value }
+  }
+
+  none
+}
