@@ -127,6 +127,24 @@ fn Model.map(self, first: Int, last: Int, is_flat: Bool, given_lag: Int?) -> Fie
   FieldMap { rows, owed, lag, outward_lag_count: ways[0].size, homeward_lag_count: ways[1].size }
 }
 
+fn Model.fill(self, map: FieldMap) -> FieldMap {
+  var filled = copy map
+  for index, row in map.rows {
+    pass = @passes.last_where(pass => pass.line == row.line) else continue
+    places = List.filled_by(row.cells.size, at => at)
+    for blank in places.filter(at => row.cells[at] is none and pass.cells[at] is not none) {
+      nearest =
+        places.filter(at => row.cells[at] is not none).min_by(at => ((at - blank).abs(), at))
+      if nearest is some(from) and (from - blank).abs() <= 3 {
+        filled.rows[index].cells[blank] = row.cells[from]
+        filled.filled_count += 1
+      }
+    }
+  }
+
+  filled
+}
+
 fn exact_median(values: [Int]) -> F64? {
   if values.is_empty() { return none }
 
@@ -340,9 +358,9 @@ test "the made-up fields have lag together with each other thing" {
   expect seen.size == 9 and seen.all((_, count) => count >= 5)
 }
 
-// Asks for a map after each step, and returns them all.
-fn compare_maps_on_field(seed: Int) -> List<FieldMap> {
-  var field = Field.new(seed), rng = random.new(seed), maps = List<FieldMap>()
+// Asks for a map after each step, as it is and filled, and returns each pair.
+fn compare_maps_on_field(seed: Int) -> List<(FieldMap, FieldMap)> {
+  var field = Field.new(seed), rng = random.new(seed), maps = List<(FieldMap, FieldMap)>()
   var survey = Survey.new(field.marks, field.max_lag)
   var model = Model { marks: field.marks, max_lag: field.max_lag }
   for _ in 0..20 {
@@ -359,7 +377,9 @@ fn compare_maps_on_field(seed: Int) -> List<FieldMap> {
 
     map = survey.map(u32(first), u32(last), is_flat, given_lag)
     expect map == model.map(first, last, is_flat, given_lag)
-    maps.push(map)
+    filled = survey.filled_map(u32(first), u32(last), is_flat, given_lag)
+    expect filled == model.fill(map)
+    maps.push((map, filled))
   }
 
   maps
@@ -372,7 +392,7 @@ test "maps of a survey with lag, detours, flags and repeats agree with the model
 test "the made-up fields give maps with each kind of lag" {
   var seen = Map<Text, Int>()
   for seed in 0..30 {
-    for map in compare_maps_on_field(seed) {
+    for (map, _) in compare_maps_on_field(seed) {
       counts = [map.outward_lag_count, map.homeward_lag_count]
       lag = map.lag else continue
       if counts.sum() == 0 {
@@ -387,4 +407,27 @@ test "the made-up fields give maps with each kind of lag" {
   }
 
   expect seen.size == 6 and seen.all((_, count) => count >= 5)
+}
+
+test "the made-up fields give holes to fill, both at the ends of rows and beside detours" {
+  var seen = Map<Text, Int>()
+  for seed in 0..30 {
+    for (map, filled) in compare_maps_on_field(seed) {
+      for index, row in map.rows {
+        cells = filled.rows[index].cells
+        for at in 0..cells.size {
+          if cells[at] == row.cells[at] { continue }
+
+          if at == 0 { seen.increment("first cell") }
+          if at == cells.size - 1 { seen.increment("last cell") }
+          if 5 <= at < cells.size - 5 and cells[at - 1] is none { seen.increment("after a detour") }
+          if 5 <= at < cells.size - 5 and cells[at + 1] is none {
+            seen.increment("before a detour")
+          }
+        }
+      }
+    }
+  }
+
+  expect seen.size == 4 and seen.all((_, count) => count >= 5)
 }
