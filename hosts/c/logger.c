@@ -107,6 +107,7 @@ typedef struct {
   uint32_t first, last;
   bool is_flat;
   gridder_IntOrNone lag;
+  bool is_filled;
 } MapRequest;
 
 // Steps past the prefix, if the text begins with it.
@@ -116,7 +117,7 @@ static bool skip(const char **text, const char *prefix) {
   return true;
 }
 
-// Reads `map FIRST LAST`, with an optional ` flat` and then an optional ` lag N`.
+// Reads `map FIRST LAST`, and then any of ` flat`, ` lag N` and ` fill`, in that order.
 static bool parse_map_request(const char *text, MapRequest *request) {
   long long first, last, lag = 0;
   if (!skip(&text, "map ") || !read_number(&text, 0, UINT32_MAX, &first)) return false;
@@ -124,8 +125,10 @@ static bool parse_map_request(const char *text, MapRequest *request) {
   bool is_flat = skip(&text, " flat");
   bool has_lag = skip(&text, " lag ");
   if (has_lag && !read_number(&text, INT64_MIN, INT64_MAX, &lag)) return false;
+  bool is_filled = skip(&text, " fill");
 
-  *request = (MapRequest){(uint32_t)first, (uint32_t)last, is_flat, {.is_some = has_lag, .value = lag}};
+  gridder_IntOrNone given_lag = {.is_some = has_lag, .value = lag};
+  *request = (MapRequest){(uint32_t)first, (uint32_t)last, is_flat, given_lag, is_filled};
   return *text == '\0';
 }
 
@@ -191,6 +194,7 @@ static void describe_map(MapRequest request, const gridder_FieldMap *map) {
     fprintf(stderr, " (%" PRId64 " outward, %" PRId64 " homeward).\n", map->outward_lag_count,
             map->homeward_lag_count);
   }
+  if (request.is_filled) fprintf(stderr, "Cells filled: %" PRId64 ".\n", map->filled_count);
 }
 
 static void list_owed_lines(const gridder_IntList *owed) {
@@ -208,7 +212,9 @@ static const char *make_map(const gridder_Survey *survey, const char *path, MapR
   if (path == NULL) return "no file was named";
 
   gridder_FieldMapOrNoMap map =
-      gridder_Survey_map(survey, request.first, request.last, request.is_flat, request.lag);
+      request.is_filled
+          ? gridder_Survey_filled_map(survey, request.first, request.last, request.is_flat, request.lag)
+          : gridder_Survey_map(survey, request.first, request.last, request.is_flat, request.lag);
   if (map.kind == gridder_FieldMapOrNoMap_failed) {
     if (map.failed == gridder_NoMap_lines_backward) return "the lines are backward";
     if (map.failed == gridder_NoMap_too_many_lines) return "too many lines";

@@ -150,6 +150,79 @@ class MapTest(MapCase):
                 self.log(arguments, "", exit_code=2, path=None)
 
 
+class FillTest(MapCase):
+    SLOPES = "mark 1 2 3 4 5 6 7 8 mark end mark 80 70 60 50 40 30 20 10 mark end"
+    UNMOVED = ["0,-3,-2,-1,0,1,2,3,4", "1,-30,-20,-10,0,10,20,30,40"]
+    NOTHING_FILLED = ["Mapped lines 0 to 1: no lag (0 outward, 0 homeward).", "Cells filled: 0."]
+
+    def test_only_the_map_that_asks_for_it_is_filled(self):
+        mapped = "Mapped lines 0 to 1: lag 2 (given)."
+        events = f"{self.SLOPES} map_0_1_lag_2_fill"
+        self.assertEqual(self.log("8 0 8", events), [mapped, "Cells filled: 2."])
+        self.assertEqual(self.rows(), ["0,-2,-1,0,1,2,3,4,4", "1,-30,-30,-20,-10,0,10,20,30"])
+        self.assertEqual(self.done.stdout.splitlines(), self.UNMOVED)
+
+        self.assertEqual(self.log("8 0 8", f"{events} map_0_1_lag_2"), [mapped, "Cells filled: 2.", mapped])
+        self.assertEqual(self.rows(), ["0,-2,-1,0,1,2,3,4,", "1,,-30,-20,-10,0,10,20,30"])
+
+    def test_the_count_comes_before_the_owed_lines(self):
+        self.assertEqual(
+            self.log("8 0 8", f"{self.SLOPES} map_0_2_lag_-5_fill"),
+            ["Mapped lines 0 to 2: lag -5 (given).", "Cells filled: 5.", "Still to walk: 2."],
+        )
+        self.assertEqual(self.rows(), ["0,-3,-3,-3,-2,-1,0,1,2", "1,0,10,20,30,40,40,40,40", "2,,,,,,,,"])
+
+    def test_a_cell_that_is_4_away_from_a_value_stays_blank(self):
+        self.assertEqual(self.log("8 0 8", f"{self.SLOPES} map_0_1_lag_8_fill")[1:], ["Cells filled: 6."])
+        self.assertEqual(self.rows(), ["0,1,2,3,4,4,4,4,", "1,,-30,-30,-30,-30,-20,-10,0"])
+
+    def test_a_count_of_0_is_printed(self):
+        self.assertEqual(self.log("8 0 8", f"{self.SLOPES} map_0_1_fill"), self.NOTHING_FILLED)
+        self.assertEqual(self.rows(), self.UNMOVED)
+
+    def test_a_refused_or_garbled_request_leaves_the_file_alone(self):
+        garbled = """map_0_1_fill_lag_2 map_0_1_fill_flat map_0_1_fill_3 map_0_1_fill_fill map_0_1_fill_
+                     map_0_1__fill map_0_1fill map_0_1_filled map_0_1_lag_fill map_0_1_lag_2fill
+                     map_0_1_flat_fill_lag_2 map_0_fill map_fill_0_1 fill"""
+        for request, message in [
+            ("map_1_0_fill", "No map: the lines are backward."),
+            ("map_0_10000_fill", "No map: too many lines."),
+            ("map_0_1_lag_9_fill", "No map: the lag is too large."),
+            *[(text, "Ignored input line 24, which is garbled.") for text in garbled.split()],
+        ]:
+            with self.subTest(request):
+                messages = self.log("8 0 8", f"{self.SLOPES} map_0_1_fill {request}", exit_code=1)
+                self.assertEqual((messages, self.rows()), ([*self.NOTHING_FILLED, message], self.UNMOVED))
+
+    def test_a_map_that_is_not_saved_has_no_count(self):
+        for path, reason in [(None, "no file was named"), ("missing/m.csv", "the file can't be written")]:
+            with self.subTest(reason):
+                messages = self.log("8 0 8", f"{self.SLOPES} map_0_1_lag_2_fill", exit_code=1, path=path)
+                self.assertEqual(messages, [f"No map: {reason}."])
+
+    def test_filling_comes_after_flattening_and_the_move(self):
+        events = "mark 0 10 20 30 40 50 60 70 80 90 100 150 mark end map_0_0_flat_lag_4_fill"
+        self.assertEqual(self.log("4 0 12", events)[1:], ["Cells filled: 2."])
+        self.assertEqual(self.rows(), ["0,0,0,0,0,0,0,0,0,0,40,40,40"])
+
+    def test_the_lag_is_measured_as_without_filling(self):
+        self.assertEqual(
+            self.log("6 0 40", f"{ditches([16, 17, 22, 23], range(4))} map_0_3_fill"),
+            ["Mapped lines 0 to 3: lag 2 (1 outward, 2 homeward).", "Cells filled: 4."],
+        )
+        self.assertEqual(
+            self.rows(),
+            [
+                f"{line}{',0' * (peak - 1)},100,300,100{',0' * (38 - peak)}"
+                for line, peak in enumerate([15, 18, 21, 24])
+            ],
+        )
+
+    def test_skipped_ground_stays_blank(self):
+        self.assertEqual(self.log("3 0 3 6 9", f"{DETOUR} map_0_1_lag_3_fill")[1:], ["Cells filled: 4."])
+        self.assertEqual(self.rows(), ["0,-1,0,0,,,,2,3,3", "1,-4,-4,-4,-3,-2,-1,0,1,2"])
+
+
 class FileTest(MapCase):
     UNWRITABLE = "No map: the file can't be written."
 
@@ -223,3 +296,8 @@ class FieldTest(MapCase):
             ["Mapped lines 0 to 9999: lag -2 (4999 outward, 5000 homeward)."],
         )
         self.assertEqual(self.peaks(), [20] * 10000)
+
+    def test_the_most_lines_can_be_filled(self):
+        events = ditches([19, 21] * 5000, range(10000), creep=50)
+        self.assertEqual(self.log("6 0 40", f"{events} map_0_9999_flat_fill")[1:], ["Cells filled: 10000."])
+        self.assertEqual(self.rows(), [f"{line}{',0' * 19},100,300,100{',0' * 18}" for line in range(10000)])
