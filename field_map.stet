@@ -111,6 +111,9 @@ export fn Survey.map(
   // No row is moved too far.
   claim if succeeds and result.lag is some(cells) { cells.abs() <= @max_lag }
 
+  // Nothing is filled unless that's asked for.
+  claim if succeeds { result.filled_count == 0 }
+
   if first > last { fail :lines_backward }
 
   count = Int(last) - first + 1
@@ -131,8 +134,74 @@ export fn Survey.filled_map(
   is_flat: Bool = false,
   given_lag: Int? = none,
 ) -> FieldMap fails NoMap {
+  spec unfilled = map_for(self, first, last, is_flat, given_lag)
+
+  // It's refused just when `map` is, and for the same reason.
+  claim if first > last {
+    fails :lines_backward
+  } else if last - first >= 10_000 {
+    fails :too_many_lines
+  } else if given_lag is some(cells) and cells.abs() > @max_lag {
+    fails :lag_too_large
+  } else {
+    succeeds
+  }
+
+  // Only the cells and their count differ from `map`'s.
+  claim if succeeds {
+    unfilled is some(plain)
+      and result == FieldMap { ..plain, rows: result.rows, filled_count: result.filled_count }
+      and result.rows.size == plain.rows.size
+      and every at, row in result.rows {
+        row.line == plain.rows[at].line and row.cells.size == @width()
+      }
+  }
+
+  // Each walked row is filled from what it had, and the count is of the blanks that went.
+  claim if succeeds and unfilled is some(plain) {
+    every at, row in result.rows {
+      if @unshifted.get(row.line) is some(kept) {
+        is_filled_from(row.cells, plain.rows[at].cells, kept)
+      }
+    }
+  }
+
+  claim if succeeds and unfilled is some(plain) {
+    result.filled_count
+      == plain.rows.sum(row => blank_count(row.cells))
+        - result.rows.sum(row => blank_count(row.cells))
+  }
+
+  // No value is changed, made up, or brought from another row or from over 3 cells away.
+  claim if succeeds and unfilled is some(plain) {
+    every index, row in result.rows {
+      before = plain.rows[index].cells
+      every at, cell in row.cells {
+        if before[at] is not none {
+          cell == before[at]
+        } else {
+          cell is none
+            or any from in at - 3..=at + 3 { 0 <= from < before.size and before[from] == cell }
+        }
+      }
+    }
+  }
+
+  // Ground that was skipped, or never walked, stays blank.
+  claim if succeeds {
+    every row in result.rows {
+      every at, cell in row.cells {
+        if cell is not none {
+          @unshifted.get(row.line) is some(kept) and kept[at] is not none
+        }
+      }
+    }
+  }
+
   var map = @map(first, last, is_flat, given_lag)
-  for edit row in map.rows {
+  for at, edit row in map.rows {
+    invariant 0 <= map.filled_count <= at * Int(u32.max_value())
+
     if @unshifted.get(row.line) is some(kept) { map.filled_count += fill_row(edit row.cells, kept) }
   }
 

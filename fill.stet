@@ -7,6 +7,9 @@ const reach = 3
 // is the row as it was walked, so its blanks are the ground that was skipped, which stays blank.
 pub fn fill_row(edit cells: List<Int?>, unmoved: [Int?]) -> Size {
   proved require cells.size == unmoved.size
+  claim is_filled_from(cells, old cells, unmoved)
+  claim result == blank_count(old cells) - blank_count(cells)
+  claim result <= cells.size
 
   // Values come from this copy, so that a filled cell fills no other.
   before = copy cells
@@ -19,6 +22,30 @@ pub fn fill_row(edit cells: List<Int?>, unmoved: [Int?]) -> Size {
   }
 
   count
+}
+
+pub spec fn blank_count(cells: [Int?]) -> Int { cells.count(cell => cell is none) }
+
+// Whether each blank of walked ground has the first value in order of nearness, and the other cells
+// are as they were.
+pub spec fn is_filled_from(filled: [Int?], cells: [Int?], unmoved: [Int?]) -> Bool {
+  filled.size == cells.size == unmoved.size and every at in 0..cells.size {
+    filled[at]
+      == if cells[at] is none and unmoved[at] is not none {
+        value_at(cells, at - 1)
+          else value_at(cells, at + 1)
+          else value_at(cells, at - 2)
+          else value_at(cells, at + 2)
+          else value_at(cells, at - 3)
+          else value_at(cells, at + 3)
+      } else {
+        cells[at]
+      }
+  }
+}
+
+spec fn value_at(cells: [Int?], at: Int) -> Int? {
+  if 0 <= at < cells.size { cells[at] } else { none }
 }
 
 // Of two that are as near, returns the one toward the first mark.

@@ -8,7 +8,7 @@ part field_map, laws
 
 import ./drift
 import ./events { has_no_readings_after, mark_count, was_off_line_after }
-import ./fill { fill_row }
+import ./fill { blank_count, fill_row, is_filled_from }
 import ./lag { Lags, Measured }
 import ./pace
 import ./pass { Marks, Pass, is_ground_of, press_before }

@@ -160,6 +160,44 @@ fn map_ignores_all_but_its_own_lines(
   map_for(a, first, last, is_flat, given_lag) == map_for(b, first, last, is_flat, given_lag)
 }
 
+fn filled_map_for(
+  survey: Survey,
+  first: u32,
+  last: u32,
+  is_flat: Bool,
+  given_lag: Int?,
+) -> FieldMap? {
+  survey.filled_map(first, last, is_flat, given_lag) catch _ { none }
+}
+
+// Nor does a filled map, since the maps agree before they're filled.
+fn filled_map_ignores_all_but_its_own_lines(
+  a: Survey,
+  b: Survey,
+  first: u32,
+  last: u32,
+  is_flat: Bool,
+  given_lag: Int?,
+) -> Bool {
+  proved require agree_on(a, b, first, last)
+  claim result
+
+  if map_for(a, first, last, is_flat, given_lag) != map_for(b, first, last, is_flat, given_lag) {
+    return false
+  }
+
+  a_map = filled_map_for(a, first, last, is_flat, given_lag)
+  b_map = filled_map_for(b, first, last, is_flat, given_lag)
+  if a_map is some(one) and b_map is some(other) {
+    prove one.rows.size == other.rows.size
+    prove every at in 0..one.rows.size { one.rows[at].cells == other.rows[at].cells }
+    prove one.rows == other.rows
+    prove one.filled_count == other.filled_count
+  }
+
+  a_map == b_map
+}
+
 // What's kept of a good pass doesn't depend on what was walked before it, on its line or any other.
 // Nor does a later pass of another line change it, as `end_pass` claims. So two walks with the same
 // latest good passes agree on those lines, whatever their order.
