@@ -59,7 +59,13 @@ corrected too. If either direction has no lag, nothing moves.
 |-|-|
 | `map 0 29 flat` | First takes the tilt out of each row that has 12 values or more. Use it if drift during a pass leaves stripes. |
 | `map 0 29 lag 3` | Uses a lag that you know, and measures none. |
-| `map 0 29 flat lag 3` | Does both. They have to come in this order. |
+| `map 0 29 fill` | Closes the small holes that the move leaves, such as those at the ends of rows. |
+| `map 0 29 flat lag 3 fill` | Does all three. Any that you use have to come in this order. |
+
+Filling comes last. A blank cell takes the nearest value in its own row, if that's at most 3 cells away,
+and of two the one toward the first mark. **A filled cell is a copy and not a reading,** and the file
+doesn't mark it, so the logger tells you how many there are, as in `Cells filled: 4.` Ground that you
+skipped stays blank, and so do owed lines.
 
 A refusal prints `No map: REASON.` and leaves any earlier map whole. The reason is the first of these
 that applies: `no file was named`, `the lines are backward`, `too many lines` (over 10,000), `the lag is
@@ -104,6 +110,9 @@ int main(void) {
   gridder_drop_Survey(survey);
 }
 ```
+For a filled map, call `gridder_Survey_filled_map` with the same arguments. The map's `filled_count` says
+how many cells were filled.
+
 dist/c/gridder.h describes every call. `gridder_Survey_is_waiting_for_line` says whether the walker has
 to choose a line. Readings are 32-bit integers in any unit, taken at a steady rate. Use a survey from
 one thread at a time. It keeps 16 bytes for each cell that's been walked. A map takes up to 32 more for
@@ -131,6 +140,8 @@ Of the finished map:
 - A row that falls toward the last mark can keep some of its tilt, if it has a detour in the middle of
   its first or last third. Flattening takes the lower of two middle cells and the lower of two middle
   values, and on a falling row those belong to different cells.
+- Filling leaves a hole wherever ground was skipped, however narrow. It also leaves part of the seam if
+  the lag is over 6 either way, since some rows then move by more than 3 cells.
 
 Of the rows that are given as each pass ends, and of the passes that go into either:
 - Outward rows stay where they were walked, so all of these rows are displaced outward by the lag of
@@ -179,16 +190,23 @@ rules in NOTES.md. Up to 7, they're about the rows that are given as each pass e
      row doesn't depend on anything before those three passes. Until then, an older lag is still used.
 7. No row is moved unless an outward line and a homeward line each have a lag that hasn't been dropped.
 8. What's kept of a good pass doesn't depend on any earlier one, and only a later good pass of the same
-   line replaces it. Two surveys that have kept the same passes for a map's lines give the same map.
+   line replaces it. Two surveys that have kept the same passes for a map's lines give the same map,
+   filled or not.
 9. Asking for a map can't change the survey, since the compiler only lets that call read it.
 10. A map has one row for each line, in order, with as many cells as the last mark says.
-    - Each row is its line's kept pass, flattened if that was asked for, and moved by its direction's
-      share of the map's lag. Ground that was skipped stays blank.
+    - Before any filling, each row is its line's kept pass, flattened if that was asked for, and moved
+      by its direction's share of the map's lag.
+    - Ground that was skipped stays blank, even in a filled map.
     - A line is owed exactly when it has no good pass, and its row is then blank.
     - The lag is within `max_lag`. A given one is used as it is. Otherwise there's only a lag if an
       outward line and a homeward line of the map each have one.
     - The library refuses a map for just its three reasons, and in their order.
     - Drift between passes doesn't show, since by 5 it changes nothing that the survey keeps.
+11. A filled map has the same lag, counts of lags and owed lines as the unfilled one, and every cell
+    that had a value keeps it.
+12. Each blank cell of walked ground takes the nearest value that its own row had before filling, if
+    that's at most 3 cells away, and of two the one toward the first mark. No other cell is filled, and
+    `filled_count` is the number that were.
 
 `current_line`, `direction`, `marks_pressed` and `is_waiting_for_line` give the line, the direction,
 the count and the wait that `end_pass` would use.
@@ -196,8 +214,8 @@ the count and the wait that `end_pass` would use.
 No index is out of range and no sum overflows, apart from counts that would take centuries to.
 
 The proofs are of the Stet source. They stop at the calls in gridder.h, and don't cover running out of
-memory. Most of the claims are on `Survey.end_pass` and `Survey.map`. events.stet says what the presses
-mean, and laws.stet has the rules that compare two surveys.
+memory. Most of the claims are on `Survey.end_pass`, `Survey.map` and `Survey.filled_map`. events.stet
+says what the presses mean, and laws.stet has the rules that compare two surveys.
 
 A released gridder.h lists `Survey`'s four `every method` claims as "not proved". The header is wrong
 about that: `stet prove --list-claims` shows each as proved for every method that it covers, and a
