@@ -162,46 +162,55 @@ Of the rows that are given as each pass ends, and of the passes that go into eit
 
 ## What's proved
 These hold for any readings and presses, in every call that returns. The numbers are those of the
-rules in NOTES.md. Up to 7, they're about the rows that are given as each pass ends.
+rules in NOTES.md.
+
+**It isn't proved that a measured lag is the true one, or that flattening takes out the tilt.** The
+rules below say how a lag or a flattened row is used. They'd all hold if it were wrong.
+
+Of the rows that are given as each pass ends:
+
 1. Every row has as many cells as the last mark says.
 2. Every row runs from the first mark to the last. Before the baseline and the lag are corrected, each
    cell is the weighted mean of its share of what was read between its two marks, rounded to a whole
    number. So it lies between the lowest and the highest of those readings.
 3. Ground between two marks stays blank if the presses show that the walker was off the line for any
    of it, however the row is moved, and nothing that was read there is used. Any other cell has a
-   value, unless the move would fetch it from a blank or from off the row.
-4. Outside a wait, a pass is flagged exactly when it has the wrong number of marks, or a walked span
-   with no readings, and the reason gives that number or the first such span.
-   - A flag begins a wait, and nothing else does. Only `go_to_line` ends it, with any line. Every pass
-     that ends during it is refused, because no line was chosen, and the current line doesn't change.
+   value, unless the lag correction would fetch it from a blank or from off the row.
+4. A pass is flagged exactly when it has the wrong number of marks, or the walker stayed on the line
+   from one mark to the next and nothing was read. The reason gives that number, or the first such mark.
+   - After a flag, and only then, the survey waits for `go_to_line`, with any line. Until that call,
+     every pass is refused instead, because no line was chosen, and the current line doesn't change.
    - Once a line is chosen, the survey is just as it would have been if the flagged pass and any
      number of refused ones had never been walked.
-5. What's subtracted from a row is its median. Adding the same amount to every reading of a pass adds
-   it to that row's baseline, and changes no cell, lag or shift, in that row or any later one.
+5. A row's baseline, which is subtracted from it, is its median. Adding the same amount to every reading
+   of a pass changes that baseline and nothing else, in that row or any later one.
 6. An outward row is never moved, and depends on its own pass alone. A homeward row is moved by the
    mean of the latest lag in each direction if both are known, and by no more than `max_lag`.
    - A lag is measured between the unmoved rows of neighboring lines, which share 16 cells or more.
-   - A good pass replaces its own line's row, drops the lags that were measured with the old one, adds
-     its own and moves on a line. `go_to_line` forgets the pass in progress, sets the line and ends
-     any wait. Neither changes anything else.
+   - A good pass replaces its own line's row, and any lags that were measured with the old one are
+     forgotten. Its own lag is kept, and the survey moves on a line. Nothing else changes.
+   - `go_to_line` only forgets the pass in progress, sets the line and ends any wait.
    - A line that's walked again straight away gives the row, and leaves the lags, that it would have
      if the first pass had never been walked.
-   - Errors don't add up. If three lines are walked in a row and the last two have a lag, the third's
-     row doesn't depend on anything before those three passes. Until then, an older lag is still used.
-7. No row is moved unless an outward line and a homeward line each have a lag that hasn't been dropped.
-8. What's kept of a good pass doesn't depend on any earlier one, and only a later good pass of the same
-   line replaces it. Two surveys that have kept the same passes for a map's lines give the same map,
-   filled or not.
+   - Errors don't add up. If three lines are walked one after another and the last two have a lag, the
+     third's row doesn't depend on anything before those passes. Until then, an older lag is still used.
+7. No row is moved unless an outward line and a homeward line each have a lag that isn't forgotten.
+
+Of the finished map:
+
+8. With the same marks, `max_lag` and request, a map depends only on the latest good pass of each of its
+   own lines, whatever else was walked and in whatever order. That goes for a filled map too.
 9. Asking for a map can't change the survey, since the compiler only lets that call read it.
 10. A map has one row for each line, in order, with as many cells as the last mark says.
-    - Before any filling, each row is its line's kept pass, flattened if that was asked for, and moved
-      by its direction's share of the map's lag.
+    - Before any filling, each row is its line's latest good pass, flattened if that was asked for, and
+      moved back by half of the map's lag. If the lag is odd, homeward rows move the extra cell.
     - Ground that was skipped stays blank, even in a filled map.
     - A line is owed exactly when it has no good pass, and its row is then blank.
     - The lag is within `max_lag`. A given one is used as it is. Otherwise there's only a lag if an
       outward line and a homeward line of the map each have one.
-    - The library refuses a map for just its three reasons, and in their order.
-    - Drift between passes doesn't show, since by 5 it changes nothing that the survey keeps.
+    - The library refuses a map exactly when the lines are backward, there are over 10,000, or a given
+      lag is beyond `max_lag`. It gives the first of those reasons that applies.
+    - Adding the same amount to every reading of a pass doesn't change the map.
 11. A filled map has the same lag, counts of lags and owed lines as the unfilled one, and every cell
     that had a value keeps it.
 12. Each blank cell of walked ground takes the nearest value that its own row had before filling, if
@@ -226,11 +235,12 @@ since a build proves nothing.
 - Whether two lines have a lag, and what it is. The proofs would hold if none were ever found, or a
   wrong one within `max_lag`. The search is tried on simulated ditches, furrows, slopes, iron, and
   rough and smooth noise, and so is that correcting lag improves the map. Neither has been tried on a
-  real survey yet. Limits, above, says what can still give a false lag.
+  real survey yet. Limits, above, says what can still give a false lag. So can slanting furrows, or
+  two ditches that slant opposite ways, even where every line agrees on it (see REVIEWS.md).
 - That one ditch at a steady slant moves a row by the true lag or not at all. That's tried without
   noise, at each `max_lag` up to 10.
 - That a replaced pass changes no later row when other lines were walked before its repeat.
-- That search within a whole survey, which is compared with a slow model on made-up fields that have
+- The search for a lag within a whole survey. It's compared with a slow model on made-up fields that have
   detours, uneven marks, flagged and refused passes, and lines walked again. The model has the same
   thresholds, so it can't show that they're well chosen.
 - The values that flattening gives, that every lag in a map is counted, and how the map's lag is worked
