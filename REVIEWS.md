@@ -66,3 +66,82 @@ printf '%s\n' mark 1 2 mark end 'map 0 0' | dist/logger --map m.csv 0 0 2
   `0,-1,0,8998,8998,,,-1,0`. Limits names this, and the garbled line is reported, but there's no flag.
 - **A filled map still has a hole at every detour,** even of one cell. The ticket fills any blank near a
   value, and SPEC.md keeps skipped ground blank. It's the open question in NOTES.md.
+
+## 2027-01-07, a second review, at 97bf1ca
+The code hasn't changed since the review above, so I didn't try its findings again.
+
+### What I tried
+All of it went through the released library.
+- Ground and instruments that the first review left out: slopes read in whole units, a fence at the end
+  of the lines, the walker's gait, a broad pit together with drift, and a ditch that turns a corner.
+- About 22,000 pairs of lines with a known lag, and an anomaly at every cell, up to the ends of the row
+  and the edges of a detour. One ditch, dipole or step never gave a lag that was over a cell out.
+- Calls from C and C++, under valgrind for C: four surveys on four threads, a survey moved by `memcpy`,
+  another rounding mode, and running out of memory inside `gridder_TRY`. I found nothing wrong.
+- Slips with `end`, `leave` and `rejoin`, a full or closed output, and a hard link as FILE.
+- 50,000 marks, 80,000 lines, 3 million readings in one span, and rows full of ties. The slowest took 3 s.
+
+### Bugs
+**1. A slope that's read in whole units gives false lags, and they outvote a real ditch.**
+It takes an instrument whose noise is under one unit, as on a coarse range. Here the ground rises by 6
+units along each line, and a ditch crosses lines 10 to 15. The true lag is 4.
+```sh
+python3 -c '
+import random
+random.seed(7)
+for y in range(30):
+    level = random.uniform(100, 200)  # It drifts between passes.
+    row = [round(level + x / 20) for x in range(120)]
+    if 10 <= y < 16:
+        at = 50 - 4 * (y % 2)
+        for x, rise in zip(range(at - 1, at + 2), (10, 30, 10)): row[x] += rise
+    print("mark", *row[:: -1 if y % 2 else 1], "mark", "end", sep="\n")
+print("map 10 15", "map 0 29 flat", "map 0 29", sep="\n")' | dist/logger --map dist/m.csv 12 0 120
+```
+- Right: `lag 4 (2 outward, 3 homeward)` for all three maps, and every peak at cell 48. NOTES.md says
+  that "a slope alone has no lag". That's what they give without `+ x / 20`.
+- Seen: `map 10 15` is right, but `map 0 29` has `lag 0 (12 outward, 15 homeward)`, and the flat one has
+  `lag 0 (8 outward, 10 homeward)`. The peaks stay at 50, 46, 50, 46. As their passes end, lines with
+  nothing but the slope are given lags, and homeward rows are moved by them.
+- Of seeds 1 to 20, the whole map's lag is wrong for 17, and the flat map's for 19.
+- A little noise cures the plain map, and not the flat one. With an uneven pace and noise of 0.3 units,
+  the plain map was right in 20 of 20 walks, and the flat one in none. With 0.5 the flat one was right
+  in 11, and with 1 in all 20.
+
+### For the owner to decide
+- **One ditch that turns a corner near the middle line gives the map a wrong lag, with full counts.** It
+  can do more harm than the bug above, but it's just what the ticket's rule of two medians asks for.
+  ```sh
+  python3 -c '
+  for y in range(31):
+      row = [0] * 120
+      at = 90 - 4 * abs(y - 15) - 2 * (y % 2)  # The true lag is 2.
+      row[at - 1 : at + 2] = 100, 300, 100
+      print("mark", *row[:: -1 if y % 2 else 1], "mark", "end", sep="\n")
+  print("map 0 15", "map 15 30", "map 0 29", "map 0 30", sep="\n")' | dist/logger --map dist/m.csv 12 0 120
+  ```
+  Each half has lag 2, and the rows from line 3 on are moved rightly as their passes end. But `map 0 29`
+  has lag 0, and `map 0 30` has `lag -2 (15 outward, 15 homeward)`, which doubles the zigzag. Noise and an
+  uneven pace made no difference in 20 walks. Should the rule change, or Limits warn of it?
+- **Other things give a wrong lag with full counts,** each in 20 of 20 noisy walks of 30 lines. So
+  README.md's advice to look at the counts doesn't catch them.
+  - A double ditch at the edge of a detour, 6 cells apart and one 3 times as strong: -2 for a lag of 4.
+  - A gait that's the same on every pass, a third as strong as the ditch: -1 for 3. A gait that varied
+    from pass to pass did no harm to the plain map.
+  - A pit about 40 cells wide, with drift of a fifth of its strength in each pass: 2 for 0. `flat` cures it.
+  - A fence just past the last mark, in a flat map: 2 for 4.
+- **After a forgotten or doubled `end`, "carry on" names the wrong line.** With marks `0 2 4`, walk line
+  0, and then lines 1 and 2 with no `end` between. The logger flags 6 marks, and offers "2 to carry on".
+  Choose that and walk on, and line 3 is saved as line 2, mirrored, with exit code 0. A doubled `end` offers
+  to skip the line that's next. The only warning is that `Walk line 2 outward.` names the wrong direction.
+- **A detour that goes on round the turn gets into the next row,** though both buttons were pressed. With
+  marks `0 2 4 6`, `mark 1 2 mark 1 2 mark leave 9000 mark end` and then
+  `mark 9000 9000 mark 9000 rejoin 1 mark 1 2 mark end` give `1,0,-1,,,8998,8998`. NOTES.md says that a
+  detour ends with its pass, but "In the field" doesn't tell the walker to press **leave** again.
+- **A forgotten `rejoin` blanks the rest of the line without a word.** If that was a repeat, it replaces
+  the good pass, even with a row that's all blank, and the line isn't owed.
+- **One nail can tilt a rising row in a flat map, if there's a detour in the middle of its first third.**
+  Take 140 cells that rise by 2 each, with cells 20 to 39 skipped. They flatten to 0, but with 500 added
+  at cell 5 they run from -34 to 24. Limits only warns of falling rows.
+- **On sloping ground, a detour leaves a stripe.** With 120 cells that rise by 2 each, a line whose last 40
+  were skipped is 40 higher than its neighbors all along. `flat` cures it, and Limits doesn't name it.
