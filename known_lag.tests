@@ -1,0 +1,46 @@
+// Walks ground whose true lag is known, and checks the lag that's found.
+
+import ./gridder { FieldMap, Reading, Row, Survey }
+
+// Walks lines of 120 cells in order, with one reading a cell.
+fn walk(line_count: Int, reading_at: fn(Int, Int) -> Int) -> (Survey, List<Row>) {
+  var survey = Survey.new([0, 120], 12), rows = List<Row>()
+  for line in 0..line_count {
+    survey.press_mark()
+    for step in 0..120 {
+      survey.add_reading(Reading(reading_at(if line % 2 == 0 { step } else { 119 - step }, line)))
+    }
+
+    survey.press_mark()
+    rows.push(survey.end_pass())
+  }
+
+  (survey, rows)
+}
+
+// A ditch adds 100, 300, 100 around its peak.
+fn ditch(at: Int, peak: Int) -> Int { max(0, 300 - 200 * (at - peak).abs()) }
+
+fn lags_of(map: FieldMap) -> (Int?, Int, Int) {
+  (map.lag, map.outward_lag_count, map.homeward_lag_count)
+}
+
+// The cell of each row's first peak.
+fn peaks_of(map: FieldMap) -> List<Int> {
+  map.rows.filter_map(row => row.cells.find_where(cell => cell is some(value) and value > 200))
+}
+
+test "a ditch that turns a corner at the middle line gives the map its true lag" {
+  (survey, _) = walk(31, (at, line) => ditch(at, 90 - 4 * (line - 15).abs() - 2 * (line % 2)))
+  expect lags_of(survey.map(0, 30)) == (2, 15, 15)
+  expect peaks_of(survey.map(0, 30))[..4] == [29, 33, 37, 41]
+  expect lags_of(survey.map(0, 29)) == (2, 14, 15)
+}
+
+test "a map's lag comes from its pairs of lines once it has five" {
+  peaks = [60, 62, 68, 70, 68, 62, 60]
+  (survey, rows) = walk(7, (at, line) => ditch(at, peaks[line]))
+  expect rows.map(row => row.lag) == [none, -2, 6, -2, -2, 6, -2]
+  expect lags_of(survey.map(0, 6)) == (2, 3, 3)
+  expect lags_of(survey.map(0, 5)) == (0, 2, 3)
+}
