@@ -1,5 +1,6 @@
 // Walks ground whose true lag is known, and checks the lag that's found.
 
+import random
 import ./gridder { FieldMap, Reading, Row, Survey }
 
 // Walks lines of 120 cells in order, with one reading a cell.
@@ -43,4 +44,20 @@ test "a map's lag comes from its pairs of lines once it has five" {
   expect rows.map(row => row.lag) == [none, -2, 6, -2, -2, 6, -2]
   expect lags_of(survey.map(0, 6)) == (2, 3, 3)
   expect lags_of(survey.map(0, 5)) == (0, 2, 3)
+}
+
+// A corner spoils the one pair of lines that it lies between.
+test "a ditch gives the map its true lag, wherever it turns and whichever way" (seed: u32) {
+  var rng = random.new(seed)
+  for _ in 0..5 {
+    line_count = rng.between(7, 13)
+    corner = rng.below(line_count)
+    (before, after, lag) = (rng.between(-4, 4), rng.between(-4, 4), rng.between(-6, 6))
+    (survey, _) = walk(line_count, (at, line) => {
+      slant = if line < corner { before } else { after }
+      ditch(at, 60 + slant * (line - corner) - lag * (line % 2))
+    })
+
+    expect survey.map(0, u32(line_count - 1), is_flat: rng.chance(0.5)).lag == lag
+  }
 }
