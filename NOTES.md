@@ -52,9 +52,11 @@
   value. The height of the straight line through those is rounded with halves going up, and subtracted
   from each value. So is the row's new median. Of two middles, these medians are the lower.
 - Each row's lag is measured afresh against the map's row before it, after any flattening. So line
-  FIRST has none. The map's lag is the mean of the outward lines' median and the homeward lines',
-  rounded with halves going away from 0. Of two middles, these medians are the exact mean. If either
-  direction has no lag, the map has none and nothing moves.
+  FIRST has none. Any two neighboring lines that both have a lag are a pair, and pairs may overlap. With
+  five pairs or more, the map's lag is the median of the pairs' exact means. With fewer, it's the mean of
+  the outward lines' median and the homeward lines'. Of two middles, these medians are the exact mean.
+  The lag is rounded with halves going away from 0. If either direction has no lag, the map has none and
+  nothing moves.
 - If the lag is given, none is measured, and both counts are 0.
 - Outward rows move toward the first mark by half of the lag, rounded toward 0, and homeward rows toward
   the last mark by the rest. A negative lag reverses both.

@@ -51,9 +51,10 @@ cat dist/map.csv
 # 3,,,,
 # 4,,,,
 ```
-The map has one lag, which is measured afresh between its own rows: the mean of the outward lines'
-median lag and the homeward lines'. Each direction is moved back by half of it, so early rows are
-corrected too. If either direction has no lag, nothing moves.
+The map has one lag, which is measured afresh between its own rows. Each two neighboring lines that both
+have a lag give their mean, and the map takes the median of those. With fewer than five such pairs, it
+takes the mean of the outward lines' median lag and the homeward lines'. Each direction is moved back by
+half of it, so early rows are corrected too. If either direction has no lag, nothing moves.
 
 | Input | What it does |
 |-|-|

@@ -284,7 +284,7 @@ fn draw(
   lags = if given_lag is none { lags_between(first, unmoved, max_lag) } else { List<Measured>() }
   outward = lags.filter(measured => measured.line % 2 == 0).map(measured => measured.cells)
   homeward = lags.filter(measured => measured.line % 2 == 1).map(measured => measured.cells)
-  map_lag = given_lag else lag.mean_of_medians(outward, homeward)
+  map_lag = given_lag else lag.median_of_pairs(lags) else lag.mean_of_medians(outward, homeward)
 
   var rows = List<MapRow>(), owed = List<Int>()
   for at, row in unmoved {

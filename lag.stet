@@ -65,8 +65,31 @@ pub fn Lags.correction(self) -> Offset {
   }
 }
 
-// Returns the lag of a whole map, from those that were measured each way. The medians leave out the
-// odd false lag, and their mean cancels a slant, as in `Lags.correction`.
+const min_pairs = 5
+
+// Returns the lag of a whole map from its lines' lags, which are in order, or none if they make too
+// few pairs. Two neighboring lines see the same slant, so their mean cancels it, as in
+// `Lags.correction`. The median leaves out the pair at a corner, and the odd false lag.
+pub fn median_of_pairs(lags: [Measured]) -> Offset? {
+  // It takes a lag in each direction, and is never larger than every lag that was measured.
+  claim if result is some(median) {
+    lags.any(lag => lag.line % 2 == 0)
+      and lags.any(lag => lag.line % 2 == 1)
+      and lags.any(lag => lag.cells.abs() >= median.abs())
+  }
+
+  var sums = List<Int>()
+  for at in 1..lags.size {
+    if lags[at - 1].line + 1 == lags[at].line { sums.push(lags[at - 1].cells + lags[at].cells) }
+  }
+
+  if sums.size < min_pairs { return none }
+
+  from_quarters(try twice_the_median(sums))
+}
+
+// Returns the lag of a map with few pairs, from those that were measured each way. The medians
+// leave out the odd false lag, and their mean cancels a steady slant.
 pub fn mean_of_medians(outward: [Offset], homeward: [Offset]) -> Offset? {
   claim (result is none) == (outward.is_empty() or homeward.is_empty())
 
@@ -75,14 +98,19 @@ pub fn mean_of_medians(outward: [Offset], homeward: [Offset]) -> Offset? {
     outward.any(lag => lag.abs() >= mean.abs()) or homeward.any(lag => lag.abs() >= mean.abs())
   }
 
-  quarters = try twice_the_median(outward) + try twice_the_median(homeward)
+  from_quarters(try twice_the_median(outward) + try twice_the_median(homeward))
+}
 
-  // Halves go away from 0.
+// Rounds to whole cells, with halves going away from 0.
+fn from_quarters(quarters: Int) -> Offset {
+  require quarters.abs() <= 4 * Int(u32.max_value())
+
   if quarters >= 0 { (quarters + 2) / 4 } else { (quarters - 2) / 4 }
 }
 
 // Doubling keeps the mean of two middles exact.
-fn twice_the_median(lags: [Offset]) -> Int? {
+fn twice_the_median(lags: [Int]) -> Int? {
+  proved require every lag in lags { lag.abs() <= 2 * Int(u32.max_value()) }
   claim (result is none) == lags.is_empty()
   claim if result is some(twice) { lags.any(lag => 2 * lag.abs() >= twice.abs()) }
 

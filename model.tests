@@ -117,7 +117,18 @@ fn Model.map(self, first: Int, last: Int, is_flat: Bool, given_lag: Int?) -> Fie
     way => fresh.passes.filter(pass => pass.line % 2 == way).filter_map(pass => pass.lag)
   )
   medians = ways.filter_map(lags => exact_median(lags))
-  lag = given_lag else if medians.size == 2 { (medians.sum() / 2.0).round().to_int() } else { none }
+  sums = fresh.passes.filter_map(
+    pass => try pass.lag + try fresh.passes.first_where(next => next.line == pass.line + 1)?.lag
+  )
+  twice = if sums.size >= 5 {
+    exact_median(sums)
+  } else if medians.size == 2 {
+    some(medians.sum())
+  } else {
+    none
+  }
+
+  lag = given_lag else twice.map(cells => (cells / 2.0).round())?.to_int()
   half = (lag else 0) / 2
   rows = fresh.passes.map(pass => MapRow {
     line: pass.line,
@@ -224,7 +235,8 @@ fn Model.choose(self, before: [Int?], row: [Int?]) -> Int? {
       or (other.lined_up / peak.lined_up - 1.0) * min(peak.overlap, other.overlap).sqrt() <= 1.0
   }))
 
-  beats_noise = best.correlation >= (4.0 / best.independent.sqrt()).tanh()
+  // A perfect match leaves no noise to judge.
+  beats_noise = best.misfit == 0.0 or best.correlation >= (4.0 / best.independent.sqrt()).tanh()
   beats_another = matches.any(other => is_worse(other, best))
   if best.lag.abs() <= @max_lag and beats_noise and beats_another { best.lag } else { none }
 }
@@ -387,6 +399,19 @@ fn compare_maps_on_field(seed: Int) -> List<(FieldMap, FieldMap)> {
 
 test "maps of a survey with lag, detours, flags and repeats agree with the model" (seed: u32) {
   _ = compare_maps_on_field(seed)
+}
+
+// The made-up fields seldom have five pairs of lags.
+test "maps of a wandering ditch agree with the model, with any number of pairs" (seed: u32) {
+  var survey = Survey.new([0, 40], 8), model = Model { marks: [0, 40], max_lag: 8 }
+  var rng = random.new(seed)
+  for line in 0..12 {
+    peak = rng.between(15, 25)
+    readings: List<Event> =
+      List.filled_by(40, at => :reading(Reading(max(0, 300 - 200 * (at - peak).abs()))))
+    _ = compare_step(edit survey, edit model, Step { events: [Event.mark] + readings + [:mark] })
+    expect survey.map(0, u32(line)) == model.map(0, line, false, none)
+  }
 }
 
 test "the made-up fields give maps with each kind of lag" {
