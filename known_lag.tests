@@ -61,3 +61,36 @@ test "a ditch gives the map its true lag, wherever it turns and whichever way" (
     expect survey.map(0, u32(line_count - 1), is_flat: rng.chance(0.5)).lag == lag
   }
 }
+
+test "two ditches that slant opposite ways give the true lag or none" {
+  lag = each(1..=4)
+  (survey, rows) = walk(12, (at, line) => {
+    late = lag * (line % 2)
+    ditch(at, 20 + 4 * line - late) + ditch(at, 115 - 4 * line - late)
+  })
+
+  map = survey.map(0, 11)
+  expect map.lag is none or map.lag == lag
+  expect peaks_of(map)[..4]
+    == if map.lag is none {
+      [20, 24 - lag, 28, 32 - lag]
+    } else {
+      [20, 24, 28, 32].map(at => at - lag / 2)
+    }
+
+  for row in rows { expect row.shift == 0 or row.shift == lag }
+}
+
+test "two ditches that run side by side give their lag" {
+  (survey, _) = walk(12, (at, line) => [30, 70].sum(peak => ditch(at, peak - 3 * (line % 2))))
+  expect lags_of(survey.map(0, 11)) == (3, 5, 6)
+}
+
+test "a ring gives its lag, though its sides slant opposite ways" {
+  (survey, _) = walk(30, (at, line) => {
+    distance = (F64(at + 2 * (line % 2)) / 4.0 - 15.0).hypot(F64(line) - 15.0)
+    (500.0 * (-((distance - 8.0) / 0.7).powi(2)).exp()).round().to_int() else panic("too large")
+  })
+
+  expect survey.map(0, 29).lag == 2
+}
