@@ -94,3 +94,28 @@ test "a ring gives its lag, though its sides slant opposite ways" {
 
   expect survey.map(0, 29).lag == 2
 }
+
+// The ditches are `gap` cells apart on line 3, so they may meet or cross there.
+test "two ditches give no wrong lag, whatever their slants and strengths, even where they cross" {
+  (rising, falling) = (each(1..=4), each(1..=4))
+  (gap, percent) = each((60, 100), (60, 85), (60, 60), (60, -100), (0, 100))
+  (lag, slope) = each((-5, 0), (-1, 3), (0, 0), (1, 0), (2, 3), (4, 0))
+  (survey, rows) = walk(7, (cell, line) => {
+    at = cell + lag * (line % 2)
+    second = ditch(at, 40 + gap - falling * (line - 3))
+    slope * at + ditch(at, 40 + rising * (line - 3)) + second * percent / 100
+  })
+
+  expect (survey.map(0, 6).lag else lag) == lag
+  for row in rows { expect row.shift == 0 or row.shift == lag }
+}
+
+test "one ditch gives every line its lag, whatever its width and slant" {
+  (half_width, slant, lag) = (each(1, 2, 5, 15), each(-4..=4), each(-7, 0, 1, 4))
+  (survey, rows) = walk(4, (at, line) => {
+    max(0, 300 - 300 * (at - 60 - slant * line + lag * (line % 2)).abs() / half_width)
+  })
+
+  expect rows.map(row => row.lag) == [none, lag - slant, lag + slant, lag - slant]
+  expect lags_of(survey.map(0, 3)) == (lag, 1, 2)
+}
