@@ -24,6 +24,7 @@
     between passes doesn't show.
 11. Filling never changes a cell that has a value, the map's lag and its counts, or the owed lines.
 12. A filled cell holds a value that its own row had, no more than 3 cells away.
+13. One clear ditch, square to the lines or at a steady slant, gives its lag.
 
 ## Other rules
 - Readings before a pass's first mark and after its last are ignored.
@@ -37,6 +38,9 @@
   The smoother the noise, as with a fast walker, the better the match has to be.
 - If anomalies can be paired up in several ways, the nearest is taken, unless a further one fits
   clearly better and lines up more. Lines have no lag if one is over 4 times as strong as the other.
+- Nor do they if an offset within `max_lag`, and 2 or more cells from the one found, lines up other
+  anomalies that are over half as strong as those that it does. Strength is the sum of squared heights
+  above or below the row's straight line, in the cells that the two rows share.
 - As its pass ends, a homeward row is moved by the mean of the latest lag in each direction, rounded
   toward 0.
 - Even lines are walked outward and odd ones homeward, also after `go_to_line`. Walking a line again

@@ -125,12 +125,20 @@ and a homeward one is moved to fit. A move leaves that many cells blank at one e
 Lag in one direction can't be told from a slanting ditch, so a row is only moved once a lag is known
 in each direction. Line 1 is therefore usually left unmoved.
 
+Two lines have no lag if another offset would line up other anomalies that are over half as strong. So
+two like ditches that slant different ways give none, and a much stronger one gives its own.
+
 Set `max_lag` to cover the lag, plus how far a slanting ditch moves from one line to the next.
 Narrower, and that ditch gives no lag in at least one direction. Much wider, and an anomaly is now and
 then matched with a different one that looks like it. A `max_lag` of 0 moves nothing.
 NOTES.md has the details.
 
 ## Limits
+Of any lag:
+- Two ditches are only told apart if `max_lag` covers the lag plus the slant of each, and the two lines
+  share nothing much stronger, such as a hill. Broad ones whose slants differ by less than their width
+  can give a lag that's a cell out, and unlike ones can give a wrong lag where they cross.
+
 Of the finished map:
 - A restart forgets earlier passes. Their lines are owed again, and the next map replaces FILE without
   them, so name another file.
@@ -236,8 +244,7 @@ since a build proves nothing.
 - Whether two lines have a lag, and what it is. The proofs would hold if none were ever found, or a
   wrong one within `max_lag`. The search is tried on simulated ditches, furrows, slopes, iron, and
   rough and smooth noise, and so is that correcting lag improves the map. Neither has been tried on a
-  real survey yet. Limits, above, says what can still give a false lag. So can slanting furrows, or
-  two ditches that slant opposite ways, even where every line agrees on it (see REVIEWS.md).
+  real survey yet. Limits, above, says what can still give a false lag.
 - That one ditch at a steady slant moves a row by the true lag or not at all. That's tried without
   noise, at each `max_lag` up to 10.
 - That a replaced pass changes no later row when other lines were walked before its repeat.

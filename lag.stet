@@ -1,6 +1,8 @@
 // Corrects for direction. A sensor that is carried ahead of the walker, or that answers late, puts
 // each anomaly off to one side going out and to the other coming home, so ditches look like zips.
 
+import ./anomalies { has_rival, heights }
+
 // A distance along a row, in cells. No row is longer than this.
 pub type Offset = Int where -Int(u32.max_value()) <= it <= u32.max_value()
 
@@ -219,11 +221,24 @@ pub fn find_offset(previous: [Int?], row: [Int?], max_offset: u32) -> Offset? {
     met_by(row, previous, -first.offset),
     max_offset,
   )
-  if fit_at(previous, row, second.offset) is some(fit) and fit.matched() > first.matched() {
+  offset = if fit_at(previous, row, second.offset) is some(fit)
+      and fit.matched() > first.matched() {
     second.offset
   } else {
     first.offset
   }
+
+  before = heights(met_by(previous, row, offset).map(cell => F64(try cell)))
+  after = heights(met_by(row, previous, -offset).map(cell => F64(try cell)))
+
+  // If two ditches ask for different offsets, the nearer is one ditch's going out and the other's
+  // coming home, so their slants don't cancel. Both rows are asked, as the ditches may meet in one.
+  reach = min(Int(max_offset), row.size)
+  if has_rival(before, after, offset, reach) or has_rival(after, before, -offset, reach) {
+    return none
+  }
+
+  offset
 }
 
 // Blanks each cell that has no value `offset` cells further along in `other`.
@@ -289,7 +304,8 @@ fn is_peak(fit: Fit, before: [Fit], after: [Fit]) -> Bool {
 // noise matches by chance far more often. What the rows don't share shows how smooth the noise is,
 // and so how many independent cells the overlap is worth (by Bartlett's formula).
 fn beats_smooth_noise(fit: Fit, pairs: [(F64, F64)]) -> Bool {
-  noise = without_slope(pairs.map(((a, b)) => b - fit.gain * a))
+  // Drift during a pass isn't noise, so its slope is taken out.
+  noise = heights(pairs.map(((a, b)) => some(b - fit.gain * a)))
   spread = noise.sum(value => value.powi(2))
   if spread == 0.0 or fit.correlation >= 1.0 - rounding_error { return true }
 
@@ -300,16 +316,6 @@ fn beats_smooth_noise(fit: Fit, pairs: [(F64, F64)]) -> Bool {
 
   // Fisher's transformation lets a nearly perfect match count, even on a few independent cells.
   fit.correlation.atanh() >= min_significance / independent_cells.sqrt()
-}
-
-// Subtracts the straight line that fits best, since drift during a pass isn't noise.
-fn without_slope(values: [F64]) -> List<F64> {
-  places = List.filled_by(values.size, at => F64(at) - F64(values.size - 1) / 2.0)
-  mean = values.sum() / F64(values.size)
-  var moment = 0.0
-  for at, value in values { moment += places[at] * value }
-  slope = moment / places.sum(place => place.powi(2))
-  List.filled_by(values.size, at => values[at] - mean - slope * places[at])
 }
 
 // Returns Pearson's correlation over the cells that both rows have, or none if those are too few,

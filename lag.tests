@@ -203,6 +203,11 @@ test "a nail away from the ditch never gives a wrong offset, at an end or beside
   }
 }
 
+test "a ditch that's cut off by the end of the row isn't its own rival" {
+  (center, offset) = each((1, 3), (4, -3), (118, -3), (115, 3))
+  expect find_offset(ditch_at(center), ditch_at(center + offset), 12) == offset
+}
+
 test "blanks are left out of the comparison" {
   var previous = ditch_at(50), row = ditch_at(52)
   for at in 10..30 { (previous[at], row[at + 5]) = (none, none) }

@@ -214,8 +214,43 @@ fn Model.lag_of(self, cells: [Int?]) -> Int? {
   }
 
   second = try @choose(cut_before, cut_row)
-  [first, second].filter_map(lag => match_at(before, row, lag)).max_by(each => each.lined_up)?.lag
+  best = try [first, second]
+    .filter_map(lag => match_at(before, row, lag))
+    .max_by(each => each.lined_up)?.lag
+
+  places = List
+    .filled_by(row.size, at => at)
+    .filter(at => before[at] is not none and row.get(at + best) is some(some(_)))
+  ours = relief(places.filter_map(at => (at, try before[at])))
+  theirs = relief(places.filter_map(at => (at, try row[at + best])))
+  strength = places.sum(at => in_common(ours[at], theirs[at]).powi(2))
+  for lag in -@max_lag..=@max_lag {
+    step = lag - best
+    for (one, other, way) in [(ours, theirs, 1), (theirs, ours, -1)] {
+      missed = places.sum(at => {
+        instead = in_common(one[at], other.get(at + way * step) else 0.0)
+        max(0.0, instead - in_common(one[at], other[at])).powi(2)
+      })
+
+      if step.abs() >= 2 and 2.0 * missed > strength { return none }
+    }
+  }
+
+  best
 }
+
+// Each place's distance from the least-squares line, from exact sums.
+fn relief(points: [(Int, Int)]) -> Map<Int, F64> {
+  count = points.size
+  (sum_x, sum_y) = (points.sum(point => point.0), points.sum(point => point.1))
+  run = count * points.sum(((x, _)) => x * x) - sum_x * sum_x
+  rise = count * points.sum(((x, y)) => x * y) - sum_x * sum_y
+  Map.of(points, ((x, y)) => {
+    (x, F64((count * y - sum_y) * run - (count * x - sum_x) * rise) / F64(count * run))
+  })
+}
+
+fn in_common(a: F64, b: F64) -> F64 { max(0.0, max(min(a, b), min(-a, -b))) }
 
 fn Model.choose(self, before: [Int?], row: [Int?]) -> Int? {
   lags = List.filled_by(2 * @max_lag + 3, index => index - @max_lag - 1)
