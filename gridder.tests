@@ -146,6 +146,35 @@ test "a detour is blank though the walker only pressed rejoin" {
   expect survey.play("mark 0 mark 9000 rejoin 1 mark 1 mark").cells == [0, none, 1]
 }
 
+test "a detour that goes round the turn is blank in both passes, and in the map" {
+  var survey = Survey.new([0, 2, 4, 6], 0)
+  expect survey.play("mark 1 2 mark 1 2 mark leave 9000 mark").cells == [0, 1, 0, 1, none, none]
+  expect survey.play("mark 9000 9000 mark 9000 rejoin 1 mark 1 2 mark").cells
+    == [1, 0, none, none, none, none]
+  expect survey.map(0, 1).csv() == "0,0,1,0,1,, / 1,1,0,,,,"
+
+  survey.go_to_line(0)
+  _ = survey.play("mark 1 2 mark 1 2 mark leave 9000 mark")
+  expect survey.play("mark 1 2 mark 3 4 mark 5 6 mark").cells == [3, 2, 1, 0, -1, -2]
+}
+
+fn first_row_of(events: Str) -> Text {
+  var survey = Survey.new([0, 2, 4, 6, 8, 10], 0)
+  _ = survey.play(events)
+  survey.map(0, 0).csv()
+}
+
+test "a rejoin with no leave skips back to the last rejoin, or to the start of the pass" {
+  expect first_row_of("mark 1 2 mark leave rejoin mark 3 4 mark 9000 rejoin mark 5 6 mark")
+    == "0,-1,0,,,,,,,3,4"
+  expect first_row_of("mark 1 2 mark 3 4 mark leave rejoin rejoin mark 5 6 mark 7 8 mark")
+    == "0,-3,-2,-1,0,,,1,2,3,4"
+  expect first_row_of("mark mark 9000 rejoin mark 1 2 mark 3 4 mark 5 6 mark")
+    == "0,,,,,-2,-1,0,1,2,3"
+  expect first_row_of("mark 1 2 mark leave rejoin mark 3 4 mark 5 6 mark 9000 mark rejoin")
+    == "0,0,1,,,,,,,,"
+}
+
 test "a mark that is missed on a detour is flagged" {
   var survey = Survey.new([0, 1, 2, 3], 0)
   expect survey.play("mark 0 mark leave rejoin mark") fails :wrong_mark_count(3)
