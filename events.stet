@@ -17,14 +17,27 @@ pub spec fn ends_off_line(events: [Event]) -> Bool {
   }
 }
 
-// Whether the walker was off the line at any time from a mark until the next. Marks count from 1.
-// Rejoining the line shows that they were, even if they never said that they'd left it.
+// How many marks had been pressed when the walker last rejoined the line, or 0 if they never have.
+pub spec fn marks_before_rejoin(events: [Event]) -> Int {
+  claim 0 <= result <= mark_count(events)
+
+  last = events.last() else return 0
+  if last is :rejoin { mark_count(events) } else { marks_before_rejoin(events[..events.size - 1]) }
+}
+
+// Whether the walker may have been off the line at any time from a mark until the next. Marks count
+// from 1. If they rejoin without saying that they'd left, they may have been off it ever since they
+// last rejoined, or since the pass began.
 pub spec fn was_off_line_after(events: [Event], mark: Int) -> Bool {
   claim if mark > mark_count(events) { not result }
 
   last = events.last() else return false
-  mark_count(events) == mark and (ends_off_line(events) or last is :rejoin)
-    or was_off_line_after(events[..events.size - 1], mark)
+  earlier = events[..events.size - 1]
+  mark_count(events) == mark and ends_off_line(events)
+    or last is :rejoin
+      and not ends_off_line(earlier)
+      and marks_before_rejoin(earlier) <= mark <= mark_count(events)
+    or was_off_line_after(earlier, mark)
 }
 
 // What was read from a mark until the next, in order.

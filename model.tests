@@ -42,6 +42,7 @@ fn Model.work_out(edit self, step: Step) -> Outcome {
     width = (Int(marks[span + 1]) - marks[span]).abs()
     during = events[presses[span]..presses[span + 1]]
     if is_off_line_after(events[..presses[span]])
+        or is_off_line_before(events[presses[span + 1]..])
         or during.any(event => event is :leave | :rejoin) {
       ground.grow_by(width, none)
       continue
@@ -65,6 +66,10 @@ fn Model.work_out(edit self, step: Step) -> Outcome {
 
 fn is_off_line_after(events: [Event]) -> Bool {
   events.last_where(event => event is :leave | :rejoin) is some(:leave)
+}
+
+fn is_off_line_before(events: [Event]) -> Bool {
+  events.first_where(event => event is :leave | :rejoin) is some(:rejoin)
 }
 
 fn Model.add_row(edit self, ground: [Int?]) -> Row {

@@ -77,6 +77,31 @@ test "what is read on a detour changes nothing" (seed: u32, stray: Reading) {
   }
 }
 
+test "what is read on a detour changes nothing, though its leave was missed" (
+  seed: u32,
+  stray: Reading,
+) {
+  (fresh, log) = walk_field(seed)
+  var quiet = copy fresh, strayed = fresh
+  for (step, _) in log {
+    var walked = List<Event>(), events = List<Event>(), is_off_line = false
+    for event in step.events {
+      if event is :leave | :rejoin { is_off_line = event is :leave }
+      if event is not :leave {
+        walked.push(event)
+        events.push(event)
+      }
+
+      if is_off_line { events.push(:reading(stray)) }
+    }
+
+    expect take_step(edit strayed, Step { ..step, events })
+      == take_step(edit quiet, Step { ..step, events: walked })
+  }
+
+  expect strayed.map(0, 20) == quiet.map(0, 20)
+}
+
 test "once a line is walked again, what its earlier pass read changes no row" (seed: u32) {
   (fresh, log) = walk_field(seed)
   lines = log.map(((_, outcome)) => if outcome is :row(row) { some(row.line) } else { none })
