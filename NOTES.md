@@ -9,7 +9,8 @@
 1. Every row has the same number of cells.
 2. Every row runs the same way, and what I read between two marks lands between those marks,
    however fast I walked, apart from the lag correction.
-3. Ground that I skipped stays blank, and nothing that I read on the detour gets into the map.
+3. Ground that I skipped stays blank, and nothing that I read on the detour gets into the map. When I
+   press `rejoin`, nothing that I read on that detour gets into that pass's row.
 4. A pass with the wrong number of marks is flagged. After any flagged pass, no pass gives a row until
    I've chosen a line. Once I have, every row is what it would have been if the flagged and refused
    passes had never been walked.
@@ -32,6 +33,8 @@
   direction are those of the flagged pass.
 - A detour blanks every span between marks that it touches, since the walker's place is only known at
   a mark. It ends with the pass, if the walker hasn't rejoined the line by then.
+- A `rejoin` that ends no detour of its own pass skips every span back to that pass's previous `rejoin`,
+  or else to its start, even after the last mark. It flags nothing.
 - Of two middle cells, the baseline is the lower. A cell's mean is rounded with halves going up.
 - Lag is in whole cells. It's only reported if the two lines share at least 16 cells, match there far
   better than noise would, and match clearly worse at some other offset. So a slope alone has no lag.

@@ -30,6 +30,8 @@ python3 hosts/c/simulated_field.py | dist/logger 12 0 40 80 120 > dist/map.csv
   and the last, and then **end**. Keep a steady pace from one mark to the next.
 - At an obstacle, press **leave**, go around it, and press **rejoin**. Still press **mark** as you
   draw level with each mark. The map stays blank from the mark before the detour to the mark after.
+  If the detour has no **leave** in this pass, because you missed it or went round the turn, **rejoin**
+  blanks everything back to the pass's previous **rejoin**, or else to its start.
 - If a pass is flagged, choose the **line** to walk next: the same one to repeat it, the next to carry
   on, or any other. Until you do, every pass is refused, since the readings can't show where you went.
   The logger asks again at the first mark of each such pass. You can also choose a line at any other
@@ -164,8 +166,8 @@ Of the rows that are given as each pass ends, and of the passes that go into eit
   that's averaged with any older one in the other, and rows can be moved by the wrong amount.
 - A garbled reading doesn't flag a pass. The logger reports it and saves the row, with that span's
   other readings spread over the gap.
-- Nor does a **rejoin** with no **leave**. It blanks its own span, though the detour may have begun in
-  an earlier one.
+- Nor does a **rejoin** with no **leave**. One that's pressed by mistake can blank the whole pass so far,
+  even after the last mark.
 - Nor does an odd pace. So a missed press and an extra one in the same pass cancel out unnoticed,
   unless the extra one came with no reading since the last.
 
@@ -183,8 +185,9 @@ Of the rows that are given as each pass ends:
    cell is the weighted mean of its share of what was read between its two marks, rounded to a whole
    number. So it lies between the lowest and the highest of those readings.
 3. Ground between two marks stays blank if the presses show that the walker was off the line for any
-   of it, however the row is moved, and nothing that was read there is used. Any other cell has a
-   value, unless the lag correction would fetch it from a blank or from off the row.
+   of it, however the row is moved, and nothing that was read there is used. A **rejoin** with no
+   **leave** shows that of all the ground since the pass's previous one, or its start. Any other cell
+   has a value, unless the lag correction would fetch it from a blank or from off the row.
 4. A pass is flagged exactly when it has the wrong number of marks, or the walker stayed on the line
    from one mark to the next and nothing was read. The reason gives that number, or the first such mark.
    - After a flag, and only then, the survey waits for `go_to_line`, with any line. Until that call,

@@ -31,6 +31,10 @@ pub spec fn marks_before_rejoin(events: [Event]) -> Int {
 pub spec fn was_off_line_after(events: [Event], mark: Int) -> Bool {
   claim if mark > mark_count(events) { not result }
 
+  // For a walker who's on the line, the last span to be skipped is the one that they rejoined in.
+  claim if mark >= 1 and mark == marks_before_rejoin(events) { result }
+  claim if mark > marks_before_rejoin(events) and not ends_off_line(events) { not result }
+
   last = events.last() else return false
   earlier = events[..events.size - 1]
   mark_count(events) == mark and ends_off_line(events)

@@ -176,8 +176,9 @@ export fn Survey.leave_line(edit self) {
   @pass.leave_line()
 }
 
-// Call this when the walker is back on the line. Each pass begins on the line. The ground from the
-// last mark to the next stays blank, even if `leave_line` was never called.
+// Call this when the walker is back on the line. Each pass begins on the line. If this ends no
+// detour that `leave_line` began in this pass, all of the ground since the pass's last
+// `rejoin_line`, or else since its start, stays blank up to the next mark.
 export fn Survey.rejoin_line(edit self) {
   claim @pass.events == old @pass.events + [:rejoin]
   claim not @pass.is_off_line

@@ -143,7 +143,7 @@ test "a detour outside the marks blanks nothing" {
 
 test "a detour is blank though the walker only pressed rejoin" {
   var survey = Survey.new([0, 1, 2, 3], 0)
-  expect survey.play("mark 0 mark 9000 rejoin 1 mark 1 mark").cells == [0, none, 1]
+  expect survey.play("mark 0 mark 9000 rejoin 1 mark 1 mark").cells == [none, none, 0]
 }
 
 test "a detour that goes round the turn is blank in both passes, and in the map" {

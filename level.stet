@@ -2,7 +2,8 @@
 
 import ./drift
 import ./events {
-  Event, ends_off_line, has_no_readings_after, mark_count, readings_after, was_off_line_after,
+  Event, ends_off_line, has_no_readings_after, mark_count, marks_before_rejoin, readings_after,
+  was_off_line_after,
 }
 import ./pace { Reading, exact_mean, sum_of_pieces }
 import ./pass { Direction, Marks, is_ground_of, press_before }
@@ -38,6 +39,7 @@ pub proof fn presses_ignore_level(events: [Event], raised: [Event], rise: Int) {
   require events_rise(events, raised, rise)
   claim mark_count(raised) == mark_count(events)
   claim ends_off_line(raised) == ends_off_line(events)
+  claim marks_before_rejoin(raised) == marks_before_rejoin(events)
   claim every mark: Int {
     was_off_line_after(raised, mark) == was_off_line_after(events, mark)
   }

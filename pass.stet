@@ -1,6 +1,8 @@
 // Records one walk along a line, and lays it out on the map.
 
-import ./events { Event, ends_off_line, mark_count, readings_after, was_off_line_after }
+import ./events {
+  Event, ends_off_line, mark_count, marks_before_rejoin, readings_after, was_off_line_after,
+}
 import ./pace { Reading }
 
 // An outward pass starts at the first mark, and a homeward one at the last.
@@ -41,10 +43,17 @@ pub type Pass {
   // Nothing is recorded on a detour.
   claim if @is_off_line and @spans.size > 0 { @spans[@spans.size - 1] is :skipped }
 
-  // A span that was skipped stays skipped, and one that has ended never changes.
+  // A span that was skipped stays skipped.
   claim every method {
     @spans.size >= old @spans.size and every index, span in old @spans {
-      if span is :skipped or index < old @spans.size - 1 { @spans[index] == span }
+      if span is :skipped { @spans[index] is :skipped }
+    }
+  }
+
+  // Only a rejoin changes a span that has ended.
+  claim every method except [rejoin_line] {
+    @spans.size >= old @spans.size and every index, span in old @spans {
+      if index < old @spans.size - 1 { @spans[index] == span }
     }
   }
 
@@ -67,11 +76,17 @@ pub fn Pass.leave_line(edit self) {
 }
 
 pub fn Pass.rejoin_line(edit self) {
+  spec earlier = @events
+  spec rejoined = marks_before_rejoin(earlier)
+  prove if not @is_off_line and rejoined > 0 { @spans[rejoined - 1] is :skipped }
   @events = proof_only(@events + [:rejoin])
   @is_off_line = false
 
-  // The walker may not have said that they were leaving.
-  if edit @spans.last() is some(span) { span = :skipped }
+  // The walker may not have said when they left, so go back to a span that's known to be skipped.
+  // That's this one if they did say, and otherwise the one in which they last rejoined.
+  first = @spans.find_last_where(span => span is :skipped) else 0
+  prove first == max(0, (if ends_off_line(earlier) { @spans.size } else { rejoined }) - 1)
+  for edit span in @spans[first..] { span = :skipped }
 }
 
 pub fn Pass.mark_count(self) -> Size { @spans.size }
