@@ -82,6 +82,8 @@ pub fn median_of_pairs(lags: [Measured]) -> Offset? {
 
   var sums = List<Int>()
   for at in 1..lags.size {
+    invariant every sum in sums { lags.any(lag => 2 * lag.cells.abs() >= sum.abs()) }
+
     if lags[at - 1].line + 1 == lags[at].line { sums.push(lags[at - 1].cells + lags[at].cells) }
   }
 
