@@ -269,6 +269,56 @@ class FileTest(MapCase):
         self.assertEqual(self.rows(), ["0,,"])
 
 
+class OwnFilesTest(MapCase):
+    """Saving a map never destroys a link, or the logger's own input or output."""
+
+    INPUT = "mark\n1\n2\nmark\nend\nmap 0 0\nmark\n5\n9\nmark\nend\n"
+    ROWS = "0,0,1\n1,4,0\n"
+    MESSAGES = """Walk line 0 outward.
+Saved line 0, baseline 1.
+Walk line 1 homeward.
+No map: the file can't be written.
+Saved line 1, baseline 5.
+Walk line 2 outward.
+"""
+
+    def walk(self, path="m.csv", stdin="log", stdout="rows", stderr="messages"):
+        """Each stream is a file in the folder. Returns the exit code, and what those then hold."""
+        files = [self.folder / name for name in [stdin, stdout, stderr]]
+        files[0].write_text(self.INPUT)
+        with open(files[0]) as log, open(files[1], "w") as rows, open(files[2], "w") as messages:
+            command = [LOGGER, "--map", path, "0", "0", "2"]
+            done = subprocess.run(command, stdin=log, stdout=rows, stderr=messages, cwd=self.folder)
+        return done.returncode, *[file.read_text() for file in files]
+
+    def assert_refused(self, **names):
+        self.assertEqual(self.walk(**names), (1, self.INPUT, self.ROWS, self.MESSAGES))
+
+    def test_a_map_does_not_replace_the_input_the_rows_or_the_messages(self):
+        for stream in ["stdin", "stdout", "stderr"]:
+            with self.subTest(stream):
+                self.assert_refused(**{stream: "m.csv"})
+
+    def test_a_map_does_not_follow_a_link_to_the_rows(self):
+        self.file.symlink_to("s.csv")
+        self.assert_refused(stdout="s.csv")
+
+    def test_a_link_is_refused_until_its_file_exists(self):
+        card = self.folder / "card"
+        self.file.symlink_to("card/map.csv")
+        self.assert_refused()
+        self.assertFalse(card.exists())
+
+        card.mkdir()
+        self.assert_refused()
+        self.assertEqual(os.listdir(card), [])
+
+        (card / "map.csv").touch()
+        self.assertEqual(self.walk()[:3], (0, self.INPUT, self.ROWS))
+        self.assertEqual((card / "map.csv").read_text(), "0,0,1\n")
+        self.assertEqual(os.readlink(self.file), "card/map.csv")
+
+
 class FieldTest(MapCase):
     def error(self, seed, options):
         """The map's root mean square error, against the ground itself."""
