@@ -1,5 +1,6 @@
 """Asks the built logger, whose path is in LOGGER, for maps."""
 
+import itertools
 import math
 import os
 import pathlib
@@ -317,6 +318,40 @@ Walk line 2 outward.
         self.assertEqual(self.walk()[:3], (0, self.INPUT, self.ROWS))
         self.assertEqual((card / "map.csv").read_text(), "0,0,1\n")
         self.assertEqual(os.readlink(self.file), "card/map.csv")
+
+    def test_whatever_is_named_and_however_only_an_earlier_map_is_replaced(self):
+        files = ["log", "rows", "messages", "earlier"]
+        dead_ends = ["missing", "missing/m.csv", "log/m.csv", "link"]
+        by_link = ["link", "link_to_link", "here/link"]
+        for target, spelling in [
+            *itertools.product(files, ["{}", "./{}", "here/{}", "hard_link", *by_link]),
+            *itertools.product(dead_ends, by_link),
+        ]:
+            with self.subTest(target=target, spelling=spelling):
+                self.setUp()
+                for name in files:
+                    (self.folder / name).touch()
+                links = {"here": ".", "link": target, "link_to_link": "link"}
+                for name, to in links.items():
+                    (self.folder / name).symlink_to(to)
+                if target in files:
+                    os.link(self.folder / target, self.folder / "hard_link")
+                names = sorted(os.listdir(self.folder))
+
+                path = spelling.format(target)
+                if target == "earlier":
+                    self.assertEqual(self.walk(path)[:3], (0, self.INPUT, self.ROWS))
+                    self.assertEqual((self.folder / path).read_text(), "0,0,1\n")
+                else:
+                    self.assert_refused(path=path)
+                self.assertEqual({name: os.readlink(self.folder / name) for name in links}, links)
+                self.assertEqual(sorted(os.listdir(self.folder)), names)
+
+    @unittest.skipUnless(os.path.isdir("/dev/fd"), "needs names for descriptors")
+    def test_a_stream_is_refused_by_its_descriptor_too(self):
+        for descriptor in range(3):
+            with self.subTest(descriptor):
+                self.assert_refused(path=f"/dev/fd/{descriptor}")
 
 
 class FieldTest(MapCase):
