@@ -26,6 +26,7 @@
 11. Filling never changes a cell that has a value, the map's lag and its counts, or the owed lines.
 12. A filled cell holds a value that its own row had, no more than 3 cells away.
 13. One clear ditch, square to the lines or at a steady slant, gives its lag.
+14. Saving a map never destroys a link, or the logger's own input or output.
 
 ## Other rules
 - Readings before a pass's first mark and after its last are ignored.

@@ -72,7 +72,9 @@ skipped stays blank, and so do owed lines.
 
 A refusal prints `No map: REASON.` and leaves any earlier map whole. The reason is the first of these
 that applies: `no file was named`, `the lines are backward`, `too many lines` (over 10,000), `the lag is
-too large` (a given one, beyond the largest lag either way) and `the file can't be written`.
+too large` (a given one, beyond the largest lag either way) and `the file can't be written`. The last is also
+given if FILE, by any name, is the logger's own standard input, output or error, or is a link that leads
+to no file. So create the file on a memory card before you link to it.
 
 ## From C
 ```c
@@ -144,6 +146,7 @@ Of any lag:
 Of the finished map:
 - A restart forgets earlier passes. Their lines are owed again, and the next map replaces FILE without
   them, so name another file.
+- The logger can't see through a pipe. With `cat log | logger --map log …`, the map still replaces log.
 - A few lags can mislead. With one or two in a direction, a single false one changes the map's lag, and
   that moves every row. Look at the counts, and give the lag if you know it.
 - Flattening removes a real slope too, and an anomaly that fills half of a row's first or last third

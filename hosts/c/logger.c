@@ -154,6 +154,16 @@ static bool write_map(int descriptor, mode_t mode, const gridder_FieldMap *map) 
   return is_written;
 }
 
+// Whether this is the logger's standard input, output or error, by whatever name.
+static bool is_own_stream(const struct stat *file) {
+  for (int descriptor = STDIN_FILENO; descriptor <= STDERR_FILENO; descriptor++) {
+    struct stat stream;
+    if (fstat(descriptor, &stream) != 0) continue;
+    if (stream.st_dev == file->st_dev && stream.st_ino == file->st_ino) return true;
+  }
+  return false;
+}
+
 // Writes a draft beside the file and renames it, so that a failure leaves any earlier map whole.
 static bool save_map(const char *path, const gridder_FieldMap *map) {
   mode_t mask = umask(0);
@@ -164,9 +174,12 @@ static bool save_map(const char *path, const gridder_FieldMap *map) {
   char target[PATH_MAX];
   struct stat earlier;
   if (stat(path, &earlier) == 0) {
-    if (!S_ISREG(earlier.st_mode) || access(path, W_OK) != 0 || !realpath(path, target)) return false;
+    if (!S_ISREG(earlier.st_mode) || is_own_stream(&earlier)) return false;
+    if (access(path, W_OK) != 0 || !realpath(path, target)) return false;
     path = target;
     mode = earlier.st_mode & 0777;
+  } else if (lstat(path, &earlier) == 0) {
+    return false;  // It's a link that leads to no file.
   }
 
   char draft[PATH_MAX];
