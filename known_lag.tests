@@ -119,3 +119,20 @@ test "one ditch gives every line its lag, whatever its width and slant" {
   expect rows.map(row => row.lag) == [none, lag - slant, lag + slant, lag - slant]
   expect lags_of(survey.map(0, 3)) == (lag, 1, 2)
 }
+
+fn rounded_slope(at: Int, line: Int) -> Int { (at + 3 * line) / 20 }
+
+test "a slope that's read in whole units has no lag" {
+  (survey, rows) = walk(30, rounded_slope)
+  expect rows.all(row => row.lag is none)
+  expect lags_of(survey.map(0, 29, is_flat: each(false, true))) == (none, 0, 0)
+}
+
+test "a slope that's read in whole units doesn't outvote a ditch" {
+  (survey, _) = walk(30, (at, line) => {
+    rounded_slope(at, line) + if 10 <= line <= 15 { ditch(at, 50 - 4 * (line % 2)) } else { 0 }
+  })
+
+  map = survey.map(0, 29, is_flat: each(false, true))
+  expect lags_of(map) == (4, 2, 3) and peaks_of(map) == [48, 48, 48, 48, 48, 48]
+}
