@@ -22,6 +22,8 @@ fn walk(line_count: Int, reading_at: fn(Int, Int) -> Int) -> (Survey, List<Row>)
 // A ditch adds 100, 300, 100 around its peak.
 fn ditch(at: Int, peak: Int) -> Int { max(0, 300 - 200 * (at - peak).abs()) }
 
+fn whole(value: F64) -> Int { value.round().to_int() else panic("too large") }
+
 fn lags_of(map: FieldMap) -> (Int?, Int, Int) {
   (map.lag, map.outward_lag_count, map.homeward_lag_count)
 }
@@ -89,7 +91,7 @@ test "two ditches that run side by side give their lag" {
 test "a ring gives its lag, though its sides slant opposite ways" {
   (survey, _) = walk(30, (at, line) => {
     distance = (F64(at + 2 * (line % 2)) / 4.0 - 15.0).hypot(F64(line) - 15.0)
-    (500.0 * (-((distance - 8.0) / 0.7).powi(2)).exp()).round().to_int() else panic("too large")
+    whole(500.0 * (-((distance - 8.0) / 0.7).powi(2)).exp())
   })
 
   expect survey.map(0, 29).lag == 2
@@ -135,4 +137,41 @@ test "a slope that's read in whole units doesn't outvote a ditch" {
 
   map = survey.map(0, 29, is_flat: each(false, true))
   expect lags_of(map) == (4, 2, 3) and peaks_of(map) == [48, 48, 48, 48, 48, 48]
+}
+
+// Flattening rounds too, and so can leave its own steps in noise that's under a unit.
+test "no steady slope has a lag, however it's rounded, flattened or broken by detours" (seed: u32) {
+  var rng = random.new(seed), survey = Survey.new([0, 40, 50, 120], 12)
+  slope = (rng.float() - 0.5) * (10.0).powi(rng.between(-2, 2))
+  noise = 0.4 * F64(rng.below(2))
+  for line in 0..8 {
+    marks = if line % 2 == 0 { [0, 40, 50, 120] } else { [120, 50, 40, 0] }
+    level = 1000.0 * rng.float()
+    survey.press_mark()
+    for end in 1..marks.size {
+      if rng.chance(0.15) {
+        survey.leave_line()
+        survey.rejoin_line()
+      }
+
+      length = marks[end] - marks[end - 1]
+      count = length.abs() * rng.between(1, 3)
+      for step in 0..count {
+        at = F64(marks[end - 1]) + F64(length) * (F64(step) + 0.5) / F64(count)
+        survey.add_reading(Reading(whole(level + slope * at + noise * rng.float())))
+      }
+
+      survey.press_mark()
+    }
+
+    expect survey.end_pass().lag is none
+  }
+
+  for is_flat in [false, true] { expect lags_of(survey.map(0, 7, is_flat)) == (none, 0, 0) }
+}
+
+test "a ditch that's only a few units deep still gives its lag" {
+  (depth, lag) = (each(2, 3, -3, 10), each(-3, 0, 4))
+  (survey, _) = walk(4, (at, line) => depth * ditch(at, 50 - lag * (line % 2)) / 300)
+  expect lags_of(survey.map(0, 3, is_flat: each(false, true))) == (lag, 1, 2)
 }
