@@ -38,8 +38,10 @@
   or else to its start, even after the last mark. It flags nothing.
 - Of two middle cells, the baseline is the lower. A cell's mean is rounded with halves going up.
 - Lag is in whole cells. It's only reported if the two lines share at least 16 cells, match there far
-  better than noise would, and match clearly worse at some other offset. So a slope alone has no lag.
-  The smoother the noise, as with a fast walker, the better the match has to be.
+  better than noise would, and match clearly worse at some other offset. The smoother the noise, as with a
+  fast walker, the better the match has to be.
+- A lag has to line up two cells that are both over 1.5 units above their row's straight line, or both
+  that far below it. So a steady slope has no lag, even when it's rounded to whole units or flattened.
 - If anomalies can be paired up in several ways, the nearest is taken, unless a further one fits
   clearly better and lines up more. Lines have no lag if one is over 4 times as strong as the other.
 - Nor do they if an offset within `max_lag`, and 2 or more cells from the one found, lines up other

@@ -142,6 +142,9 @@ Of any lag:
 - Two ditches are only told apart if `max_lag` covers the lag plus the slant of each, and the two lines
   share nothing much stronger, such as a hill. Broad ones whose slants differ by less than their width
   can give a lag that's a cell out, and unlike ones can give a wrong lag where they cross.
+- An anomaly has to stand over 1.5 units clear of the slope, or it's taken for rounding. Larger steps in
+  a slope can still give a false lag. They come from readings that were scaled up after rounding, or from
+  a slope of several units a reading that's read at the same pace on both lines.
 
 Of the finished map:
 - A restart forgets earlier passes. Their lines are owed again, and the next map replaces FILE without

@@ -1,5 +1,11 @@
 // Looks at which anomalies an offset lines up, since a correlation only says how much it does.
 
+import ./lag { Offset }
+
+// Rounding puts a reading up to a half off its slope. A cell's mean is rounded too, and so is the
+// line that flattening subtracts.
+const most_from_rounding = 1.5
+
 // An anomaly's strength is the sum of its squared heights. Much below this share, noise alone
 // would give a faint ditch a rival.
 const rival_share = 0.5
@@ -16,26 +22,34 @@ pub fn heights(values: [F64?]) -> List<F64> {
   })
 }
 
+// Whether `offset` lines up anything that's higher than the steps of a rounded slope. Both rows are
+// heights.
+pub fn lines_up_anomaly(row: [F64], other: [F64], offset: Offset) -> Bool {
+  lined_up(row, other, offset).any(height => height > most_from_rounding)
+}
+
 // Whether another offset within `reach` lines up anomalies of `row` that `offset` misses, and those
 // are over half as strong as the ones that it does line up. Both rows are heights.
-pub fn has_rival(row: [F64], other: [F64], offset: Int, reach: Size) -> Bool {
-  require offset.abs() <= reach
-
-  lined_up = List.filled_by(row.size, at => shared_height(row[at], other.get(at + offset)))
-  strength = lined_up.sum(height => height.powi(2))
+pub fn has_rival(row: [F64], other: [F64], offset: Offset, reach: Size) -> Bool {
+  found = lined_up(row, other, offset)
+  strength = found.sum(height => height.powi(2))
   for rival in -reach..=reach {
     // One ditch that lies between two cells fits both of their offsets.
     if (rival - offset).abs() <= 1 { continue }
 
     var missed = 0.0
     for at, height in row {
-      missed += max(0.0, shared_height(height, other.get(at + rival)) - lined_up[at]).powi(2)
+      missed += max(0.0, shared_height(height, other.get(at + rival)) - found[at]).powi(2)
     }
 
     if missed > rival_share * strength { return true }
   }
 
   false
+}
+
+fn lined_up(row: [F64], other: [F64], offset: Offset) -> List<F64> {
+  List.filled_by(row.size, at => shared_height(row[at], other.get(at + offset)))
 }
 
 // How far two cells both stand out the same way. `other` is none if it's off the row.

@@ -1,7 +1,7 @@
 // Corrects for direction. A sensor that is carried ahead of the walker, or that answers late, puts
 // each anomaly off to one side going out and to the other coming home, so ditches look like zips.
 
-import ./anomalies { has_rival, heights }
+import ./anomalies { has_rival, heights, lines_up_anomaly }
 
 // A distance along a row, in cells. No row is longer than this.
 pub type Offset = Int where -Int(u32.max_value()) <= it <= u32.max_value()
@@ -232,6 +232,7 @@ pub fn find_offset(previous: [Int?], row: [Int?], max_offset: u32) -> Offset? {
 
   before = heights(met_by(previous, row, offset).map(cell => F64(try cell)))
   after = heights(met_by(row, previous, -offset).map(cell => F64(try cell)))
+  if not lines_up_anomaly(before, after, offset) { return none }
 
   // If two ditches ask for different offsets, the nearer is one ditch's going out and the other's
   // coming home, so their slants don't cancel. Both rows are asked, as the ditches may meet in one.

@@ -228,6 +228,8 @@ fn Model.lag_of(self, cells: [Int?]) -> Int? {
     .filter(at => before[at] is not none and row.get(at + best) is some(some(_)))
   ours = relief(places.filter_map(at => (at, try before[at])))
   theirs = relief(places.filter_map(at => (at, try row[at + best])))
+  if places.all(at => in_common(ours[at], theirs[at]) <= 1.5) { return none }
+
   strength = places.sum(at => in_common(ours[at], theirs[at]).powi(2))
   for lag in -@max_lag..=@max_lag {
     step = lag - best
