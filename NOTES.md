@@ -1,9 +1,8 @@
 # Notes
 
 ## Open questions about the spec
-- Should filling reach into ground that was skipped? It was asked to fill any blank cell within 3 of a
-  value, but rules 3 and 10 keep skipped ground blank, and the ticket didn't lift them. So it doesn't,
-  and even a detour of one cell is still a hole in a filled map.
+- Does rule 14 cover a hard link? I took "link" to mean a symbolic one. If FILE is one of several hard
+  links to an ordinary file, the map is saved under that name, and the others keep what they had.
 
 ## Rules that must always hold
 1. Every row has the same number of cells.
@@ -73,7 +72,8 @@
 - A map is only filled if that's asked for, and then last, after any flattening and the move. Each blank
   cell of walked ground takes the nearest value that its row had before filling, if that's at most 3
   cells away. Of two as near, it takes the one toward the first mark, in a homeward row too. The value
-  may come from beyond a mark or a detour. Skipped ground isn't filled, or counted as filled.
+  may come from beyond a mark or a detour. Skipped ground isn't filled, however narrow, or counted as
+  filled.
 - ` fill` has to end the request, and is garbled anywhere else. Once a filled map is saved, the logger
   prints `Cells filled: N.`, even for 0, after `Mapped lines …` and before any `Still to walk: …`.
 - A request is refused for the first of these that applies: no file was named (the logger), FIRST is

@@ -37,6 +37,11 @@ python3 hosts/c/simulated_field.py | dist/logger 12 0 40 80 120 > dist/map.csv
   The logger asks again at the first mark of each such pass. You can also choose a line at any other
   time, to redo one or to leave one until later.
 
+Take care with these:
+- After a forgotten or doubled **end**, "carry on" offers the wrong line. Count the lines yourself.
+- Choosing a line drops an unfinished pass, so press **end** first.
+- A forgotten **rejoin** blanks the rest of the pass, even on a repeat, which then replaces the good row.
+
 ## The finished map
 Put `--map FILE` before the logger's other arguments. The input `map FIRST LAST` then replaces FILE with
 one row for each of those lines, in order, from its latest good pass. A line that has none is owed, and
@@ -139,6 +144,8 @@ NOTES.md has the details.
 
 ## Limits
 Of any lag:
+- Full counts don't prove a lag. Slanting furrows, a steady gait, a broad pit with drift, and an anomaly
+  at a detour or the line's end can mislead on every line. Give the lag if you know it.
 - Two ditches are only told apart if `max_lag` covers the lag plus the slant of each, and the two lines
   share nothing much stronger, such as a hill. Broad ones whose slants differ by less than their width
   can give a lag that's a cell out, and unlike ones can give a wrong lag where they cross.
@@ -151,7 +158,8 @@ Of the finished map:
   them, so name another file.
 - The logger can't see through a pipe. With `cat log | logger --map log …`, the map still replaces log.
 - A few lags can mislead. With one or two in a direction, a single false one changes the map's lag, and
-  that moves every row. Look at the counts, and give the lag if you know it.
+  that moves every row.
+- On sloping ground, a detour can leave a stripe, or let one nail tilt a flattened row.
 - Flattening removes a real slope too, and an anomaly that fills half of a row's first or last third
   is taken for tilt.
 - A row that falls toward the last mark can keep some of its tilt, if it has a detour in the middle of
@@ -256,6 +264,9 @@ since a build proves nothing.
   real survey yet. Limits, above, says what can still give a false lag.
 - That one ditch at a steady slant moves a row by the true lag or not at all. That's tried without
   noise, at each `max_lag` up to 10.
+- That a ditch that turns a corner gives the map its true lag, that two narrow ones that slant opposite
+  ways give the true lag or none, and that a rounded slope gives none. The ditches are tried without
+  noise, at slants of up to 4 cells a line.
 - That a replaced pass changes no later row when other lines were walked before its repeat.
 - The search for a lag within a whole survey. It's compared with a slow model on made-up fields that have
   detours, uneven marks, flagged and refused passes, and lines walked again. The model has the same
@@ -264,4 +275,5 @@ since a build proves nothing.
   out from them. The same model checks those, and simulated fields show that the map is nearer the
   ground for being moved.
 - The C logger and the library as C calls it, on fields of up to a million readings and maps of 10,000
-  lines. That includes its messages, and that a failed save leaves the earlier map whole.
+  lines. That includes its messages, that a failed save leaves the earlier map whole, and that a save
+  never replaces a symbolic link or the logger's own input or output.
