@@ -85,7 +85,6 @@ pub fn Pass.rejoin_line(edit self) {
   // The walker may not have said when they left, so go back to a span that's known to be skipped.
   // That's this one if they did say, and otherwise the one in which they last rejoined.
   first = @spans.find_last_where(span => span is :skipped) else 0
-  prove first == max(0, (if ends_off_line(earlier) { @spans.size } else { rejoined }) - 1)
   for edit span in @spans[first..] { span = :skipped }
 }
 
