@@ -32,7 +32,13 @@ pub fn lines_up_anomaly(row: [F64], other: [F64], offset: Offset) -> Bool {
 // are over half as strong as the ones that it does line up. Both rows are heights.
 pub fn has_rival(row: [F64], other: [F64], offset: Offset, reach: Size) -> Bool {
   found = lined_up(row, other, offset)
-  strength = found.sum(height => height.powi(2))
+  needed = rival_share * found.sum(height => height.powi(2))
+
+  // No rival can line up more than is left over, which is usually too little to search for.
+  var left_over = 0.0
+  for at, height in row { left_over += (height.abs() - found[at]).powi(2) }
+  if left_over <= needed { return false }
+
   for rival in -reach..=reach {
     // One ditch that lies between two cells fits both of their offsets.
     if (rival - offset).abs() <= 1 { continue }
@@ -42,7 +48,7 @@ pub fn has_rival(row: [F64], other: [F64], offset: Offset, reach: Size) -> Bool 
       missed += max(0.0, shared_height(height, other.get(at + rival)) - found[at]).powi(2)
     }
 
-    if missed > rival_share * strength { return true }
+    if missed > needed { return true }
   }
 
   false
