@@ -1,6 +1,10 @@
 # Notes
 
 ## Open questions about the spec
+- Should rule 13 outrank the median of pairs? They can differ if a ditch moves by a fraction of a cell a
+  line. On lines 0 to 7, a ditch at 60, 61, 62, 62, 63, 63, 64 and 65 with a true lag of 2 gives the map a
+  lag of 3, since most pairs' means are 2.5. The two medians gave 2. The rule of pairs was spelled out
+  exactly, so the map follows it.
 - Does rule 14 cover a hard link? I took "link" to mean a symbolic one. If FILE is one of several hard
   links to an ordinary file, the map is saved under that name, and the others keep what they had.
 
@@ -24,7 +28,7 @@
     between passes doesn't show.
 11. Filling never changes a cell that has a value, the map's lag and its counts, or the owed lines.
 12. A filled cell holds a value that its own row had, no more than 3 cells away.
-13. One clear ditch, square to the lines or at a steady slant, gives its lag.
+13. One clear ditch, square to the lines or at a steady slant, gives its lag. (See the first question.)
 14. Saving a map never destroys a link, or the logger's own input or output.
 
 ## Other rules

@@ -159,6 +159,7 @@ Of the finished map:
 - The logger can't see through a pipe. With `cat log | logger --map log …`, the map still replaces log.
 - A few lags can mislead. With one or two in a direction, a single false one changes the map's lag, and
   that moves every row.
+- A ditch that moves by a fraction of a cell a line can leave the map's lag a cell out.
 - On sloping ground, a detour can leave a stripe, or let one nail tilt a flattened row.
 - Flattening removes a real slope too, and an anomaly that fills half of a row's first or last third
   is taken for tilt.
