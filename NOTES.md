@@ -1,35 +1,28 @@
 # Notes
 
-## Open questions about the spec
-- Should rule 13 outrank the median of pairs? They can differ if a ditch moves by a fraction of a cell a
-  line. On lines 0 to 7, a ditch at 60, 61, 62, 62, 63, 63, 64 and 65 with a true lag of 2 gives the map a
-  lag of 3, since most pairs' means are 2.5. The two medians gave 2. The rule of pairs was spelled out
-  exactly, so the map follows it.
-- Does rule 14 cover a hard link? I took "link" to mean a symbolic one. If FILE is one of several hard
-  links to an ordinary file, the map is saved under that name, and the others keep what they had.
-
 ## Rules that must always hold
+A row is one that's given as its pass ends, or one of a finished map.
+
 1. Every row has the same number of cells.
 2. Every row runs the same way, and what I read between two marks lands between those marks,
    however fast I walked, apart from the lag correction.
-3. Ground that I skipped stays blank, and nothing that I read on the detour gets into the map. When I
-   press `rejoin`, nothing that I read on that detour gets into that pass's row.
+3. Ground that I skipped stays blank in every row. Nothing that I read on the detour gets into a row,
+   even if I only pressed `rejoin`.
 4. A pass with the wrong number of marks is flagged. After any flagged pass, no pass gives a row until
    I've chosen a line. Once I have, every row is what it would have been if the flagged and refused
    passes had never been walked.
-5. The instrument's level drifting from one pass to the next doesn't show in the map.
+5. The instrument's level drifting from one pass to the next doesn't show in any row.
 6. Correcting lag never moves a row further than I allowed, and errors don't add up across the field.
    Once I've replaced a bad pass, it has no effect on any row that follows.
 7. No row is moved on the evidence of one direction alone.
 8. A finished map depends only on the latest good pass of each of its own lines, whatever order I
    walked in and whatever I redid.
 9. Asking for a map changes nothing in the survey, even during a pass or a wait.
-10. In a finished map too, rows have one size and direction, skipped ground stays blank, and drift
-    between passes doesn't show.
-11. Filling never changes a cell that has a value, the map's lag and its counts, or the owed lines.
-12. A filled cell holds a value that its own row had, no more than 3 cells away.
-13. One clear ditch, square to the lines or at a steady slant, gives its lag. (See the first question.)
-14. Saving a map never destroys a link, or the logger's own input or output.
+10. A filled cell holds a value that its own row had, no more than 3 cells away. Filling never changes
+    a cell that has a value, the map's lag and its counts, or the owed lines.
+11. One clear ditch, square to the lines or at a steady slant, gives its lag. The median of pairs
+    outranks this, so at a slant of a fraction of a cell a line, the map's lag may be a cell out.
+12. Saving a map never destroys a symbolic link, or the logger's own input or output.
 
 ## Other rules
 - Readings before a pass's first mark and after its last are ignored.

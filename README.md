@@ -228,21 +228,23 @@ Of the finished map:
 8. With the same marks, `max_lag` and request, a map depends only on the latest good pass of each of its
    own lines, whatever else was walked and in whatever order. That goes for a filled map too.
 9. Asking for a map can't change the survey, since the compiler only lets that call read it.
-10. A map has one row for each line, in order, with as many cells as the last mark says.
-    - Before any filling, each row is its line's latest good pass, flattened if that was asked for, and
-      moved back by half of the map's lag. If the lag is odd, homeward rows move the extra cell.
-    - Ground that was skipped stays blank, even in a filled map.
-    - A line is owed exactly when it has no good pass, and its row is then blank.
-    - The lag is within `max_lag`. A given one is used as it is. Otherwise there's only a lag if an
-      outward line and a homeward line of the map each have one.
-    - The library refuses a map exactly when the lines are backward, there are over 10,000, or a given
-      lag is beyond `max_lag`. It gives the first of those reasons that applies.
-    - Adding the same amount to every reading of a pass doesn't change the map.
-11. A filled map has the same lag, counts of lags and owed lines as the unfilled one, and every cell
+10. A filled map has the same lag, counts of lags and owed lines as the unfilled one, and every cell
     that had a value keeps it.
-12. Each blank cell of walked ground takes the nearest value that its own row had before filling, if
+    Each blank cell of walked ground takes the nearest value that its own row had before filling, if
     that's at most 3 cells away, and of two the one toward the first mark. No other cell is filled, and
     `filled_count` is the number that were.
+
+Rules 1, 2, 3, 5, 6 and 7 hold of a map as follows. It has one row for each line, in order, with as many
+cells as the last mark says.
+- Before any filling, each row is its line's latest good pass, flattened if that was asked for, and
+  moved back by half of the map's lag. If the lag is odd, homeward rows move the extra cell.
+- Ground that was skipped stays blank, even in a filled map.
+- A line is owed exactly when it has no good pass, and its row is then blank.
+- The lag is within `max_lag`. A given one is used as it is. Otherwise there's only a lag if an
+  outward line and a homeward line of the map each have one.
+- The library refuses a map exactly when the lines are backward, there are over 10,000, or a given
+  lag is beyond `max_lag`. It gives the first of those reasons that applies.
+- Adding the same amount to every reading of a pass doesn't change the map.
 
 `current_line`, `direction`, `marks_pressed` and `is_waiting_for_line` give the line, the direction,
 the count and the wait that `end_pass` would use.

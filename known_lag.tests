@@ -48,7 +48,6 @@ test "a map's lag comes from its pairs of lines once it has five" {
   expect lags_of(survey.map(0, 5)) == (0, 2, 3)
 }
 
-// This is the open question in NOTES.md.
 test "a slant of a fraction of a cell can leave the median of the pairs a cell out" {
   peaks = [60, 61, 62, 62, 63, 63, 64, 65]
   (survey, _) = walk(8, (at, line) => ditch(at, peaks[line] - 2 * (line % 2)))
