@@ -1,6 +1,5 @@
-"""Runs the built logger, whose path is in LOGGER."""
+"""Checks the rows and the messages that the built logger gives as each pass ends."""
 
-import math
 import os
 import re
 import select
@@ -8,16 +7,7 @@ import subprocess
 import unittest
 
 import simulated_field as field
-
-LOGGER = os.environ["LOGGER"]
-
-
-def run(arguments, events, stdout=subprocess.PIPE):
-    """Takes both as words. An underscore in an event stands for a space."""
-    log = "".join(event.replace("_", " ") + "\r\n" for event in events.split())
-    return subprocess.run(
-        [LOGGER, *arguments.split()], input=log, text=True, stdout=stdout, stderr=subprocess.PIPE
-    )
+from harness import LOGGER, field_error, field_events, run, run_on_text
 
 
 class LoggerTest(unittest.TestCase):
@@ -74,8 +64,7 @@ class LoggerTest(unittest.TestCase):
     def test_noise_in_the_middle_of_a_line_does_not_cut_it_short(self):
         for line in ["12\x0034", "\x0012", "12\r34", "mark\x00x", "\rmark", "\r34"]:
             with self.subTest(line):
-                log = f"mark\n0\n{line}\n3\nmark\nend\n"
-                done = subprocess.run([LOGGER, "0", "0", "2"], input=log, text=True, capture_output=True)
+                done = run_on_text("0 0 2", f"mark\n0\n{line}\n3\nmark\nend\n")
                 self.assertEqual((done.stdout, done.returncode), ("0,0,3\n", 1))
                 self.assertIn("Ignored input line 3,", done.stderr)
 
@@ -161,23 +150,14 @@ class WaitTest(unittest.TestCase):
 
 
 class FieldTest(unittest.TestCase):
+    """Outward rows aren't moved, so the rows are judged against the ground as those passes saw it."""
+
     def survey(self, max_lag, seed):
-        events = " ".join(str(event).replace(" ", "_") for event in field.log(seed))
-        done = run(f"{max_lag} 0 40 80 120", events)
+        done = run(f"{max_lag} 0 40 80 120", field_events(seed))
         self.assertEqual((done.returncode, done.stderr.count("REPEAT")), (0, 1))
         rows = [row.split(",") for row in done.stdout.splitlines()]
         self.assertEqual([int(row[0]) for row in rows], list(range(field.LINES)))
         return [row[1:] for row in rows]
-
-    def error(self, rows):
-        """The map's root mean square error. It's placed as the outward passes saw the ground."""
-        squares = [
-            (int(cell) - field.anomaly(line, at + 0.5 - field.SENSOR_DELAY)) ** 2
-            for line, row in enumerate(rows)
-            for at, cell in enumerate(row)
-            if cell
-        ]
-        return math.sqrt(sum(squares) / len(squares))
 
     def test_the_map_is_the_field(self):
         for seed in range(10):
@@ -187,14 +167,16 @@ class FieldTest(unittest.TestCase):
                     self.assertEqual(len(row), 120)
                     pond = [field.is_pond(line, at) for at in range(120)]
                     self.assertEqual([cell == "" for cell in row[5:]], pond[5:])
-                self.assertLess(self.error(rows), self.error(self.survey(0, seed)) / 2)
+                unmoved = field_error(self.survey(0, seed), field.SENSOR_DELAY)
+                self.assertLess(field_error(rows, field.SENSOR_DELAY), unmoved / 2)
 
     def test_a_wide_max_lag_does_not_spoil_the_map(self):
         for seed in range(10):
-            narrow = self.error(self.survey(6, seed))
+            narrow = field_error(self.survey(6, seed), field.SENSOR_DELAY)
             for max_lag in [12, 30, 60, 200]:
                 with self.subTest(seed=seed, max_lag=max_lag):
-                    self.assertLess(self.error(self.survey(max_lag, seed)), 1.1 * narrow)
+                    wide = field_error(self.survey(max_lag, seed), field.SENSOR_DELAY)
+                    self.assertLess(wide, 1.1 * narrow)
 
     def test_a_huge_field(self):
         """A million readings, on 200 lines of 2,000 cells."""

@@ -1,7 +1,6 @@
-"""Asks the built logger, whose path is in LOGGER, for maps."""
+"""Asks the built logger for maps."""
 
 import itertools
-import math
 import os
 import pathlib
 import resource
@@ -10,8 +9,7 @@ import tempfile
 import unittest
 
 import simulated_field as field
-
-LOGGER = os.path.abspath(os.environ["LOGGER"])
+from harness import LOGGER, field_error, field_events, run
 
 OUT = "mark 90 0 mark 0 0 mark end"
 DETOUR = """mark 1 2 3 mark leave 99 rejoin mark 4 5 6 mark end
@@ -36,15 +34,8 @@ class MapCase(unittest.TestCase):
         self.file = self.folder / "m.csv"
 
     def log(self, arguments, events, exit_code=0, path="m.csv", **options):
-        """An underscore in an event stands for a space. Returns the messages about maps."""
-        self.done = subprocess.run(
-            [LOGGER, *([] if path is None else ["--map", path]), *arguments.split()],
-            input="".join(event.replace("_", " ") + "\n" for event in events.split()),
-            text=True,
-            capture_output=True,
-            cwd=self.folder,
-            **options,
-        )
+        """Runs the logger in the folder, and returns the messages about maps."""
+        self.done = run(arguments, events, line_end="\n", map_path=path, cwd=self.folder, **options)
         self.assertEqual(self.done.returncode, exit_code)
         messages = self.done.stderr.splitlines()
         return [text for text in messages if not text.startswith(("Walk", "Saved", "Choose"))]
@@ -355,24 +346,16 @@ Walk line 2 outward.
 
 
 class FieldTest(MapCase):
-    def error(self, seed, options):
-        """The map's root mean square error, against the ground itself."""
-        events = " ".join(str(event).replace(" ", "_") for event in field.log(seed))
-        self.log("12 0 40 80 120", f"{events} map_0_{field.LINES - 1}{options}")
-        squares = [
-            (int(cell) - field.anomaly(line, at + 0.5)) ** 2
-            for line, row in enumerate(self.rows())
-            for at, cell in enumerate(row.split(",")[1:])
-            if cell
-        ]
-        return math.sqrt(sum(squares) / len(squares))
+    def map_field(self, seed, options):
+        self.log("12 0 40 80 120", f"{field_events(seed)} map_0_{field.LINES - 1}{options}")
+        return [row.split(",")[1:] for row in self.rows()]
 
     def test_the_map_is_put_back_on_the_ground(self):
         for seed in range(10):
-            unmoved = self.error(seed, "_lag_0")
+            unmoved = field_error(self.map_field(seed, "_lag_0"))
             for options in ["", "_flat"]:
                 with self.subTest(seed=seed, options=options):
-                    self.assertLess(self.error(seed, options), 0.6 * unmoved)
+                    self.assertLess(field_error(self.map_field(seed, options)), 0.6 * unmoved)
 
     def test_the_most_lines_that_a_map_can_have(self):
         events = ditches([19, 21] * 5000, range(10000), creep=50)
