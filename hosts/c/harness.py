@@ -22,6 +22,25 @@ def run(arguments, events, line_end="\r\n", **options):
     return run_on_text(arguments, text, **options)
 
 
+def ditch(at, peak):
+    """A ditch adds 100, 300, 100 around its peak."""
+    return max(0, 300 - 200 * abs(at - peak))
+
+
+def walk(width, order, ground, creep=0):
+    """Reads `ground(at, line)` once a cell, with drift of `creep` from each reading to the next."""
+    events = []
+    for line in order:
+        cells = range(width)[:: -1 if line % 2 else 1]
+        readings = [ground(at, line) + creep * step for step, at in enumerate(cells)]
+        events += [f"line_{line}", "mark", *map(str, readings), "mark", "end"]
+    return " ".join(events)
+
+
+def ditches(peaks, order, creep=0, width=40):
+    return walk(width, order, lambda at, line: ditch(at, peaks[line]), creep)
+
+
 def field_events(seed):
     """A walk over the simulated field, as `run` takes it."""
     return " ".join(str(event).replace(" ", "_") for event in field.log(seed))

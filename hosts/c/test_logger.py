@@ -7,7 +7,7 @@ import subprocess
 import unittest
 
 import simulated_field as field
-from harness import LOGGER, field_error, field_events, run, run_on_text
+from harness import LOGGER, ditch, field_error, field_events, run, run_on_text, walk
 
 
 class LoggerTest(unittest.TestCase):
@@ -38,6 +38,20 @@ class LoggerTest(unittest.TestCase):
         )
         self.assertEqual(done.returncode, 0)
 
+    def test_the_walker_is_told_the_baseline_the_lag_and_the_move(self):
+        peaks = [20, 22, 20, 22]
+        done = run("6 0 40", walk(40, range(4), lambda at, line: 500 + ditch(at, peaks[line])))
+        self.assertEqual(
+            [message for message in done.stderr.splitlines() if message.startswith("Saved")],
+            [
+                "Saved line 0, baseline 500.",
+                "Saved line 1, baseline 500, lag -2.",
+                "Saved line 2, baseline 500, lag -2.",
+                "Saved line 3, baseline 500, lag -2, moved by -2.",
+            ],
+        )
+        self.assertEqual(done.stdout.splitlines()[3], f"3{',0' * 19},100,300,100{',0' * 16},,")
+
     def test_skipped_ground_is_an_empty_field(self):
         done = run("0 0 1 3 4", "mark 0 mark 50 leave 99 rejoin 50 mark 2 mark end")
         self.assertEqual(done.stdout, "0,0,,,2\n")
@@ -60,6 +74,19 @@ class LoggerTest(unittest.TestCase):
         self.assertEqual((done.stdout, done.returncode), ("0,0,3\n", 1))
         self.assertIn("Ignored input line 3,", done.stderr)
         self.assertIn("Ignored input line 4,", done.stderr)
+
+    def test_a_reading_may_be_padded_in_front_but_not_behind(self):
+        done = run_on_text("0 0 2", "mark\n\n  +4\n7 \n9\nmark\nend")
+        self.assertEqual((done.stdout, done.returncode), ("0,0,5\n", 1))
+        self.assertEqual(
+            done.stderr.splitlines(),
+            [
+                "Walk line 0 outward.",
+                "Ignored input line 4, which is garbled.",
+                "Saved line 0, baseline 4.",
+                "Walk line 1 homeward.",
+            ],
+        )
 
     def test_noise_in_the_middle_of_a_line_does_not_cut_it_short(self):
         for line in ["12\x0034", "\x0012", "12\r34", "mark\x00x", "\rmark", "\r34"]:

@@ -9,21 +9,11 @@ import tempfile
 import unittest
 
 import simulated_field as field
-from harness import LOGGER, field_error, field_events, run
+from harness import LOGGER, ditch, ditches, field_error, field_events, run, walk
 
 OUT = "mark 90 0 mark 0 0 mark end"
 DETOUR = """mark 1 2 3 mark leave 99 rejoin mark 4 5 6 mark end
             mark 9 8 7 mark 6 5 4 mark 3 2 1 mark end"""
-
-
-def ditches(peaks, order, creep=0):
-    """Walks lines of 40 cells, with drift of `creep` from each reading to the next."""
-    events = []
-    for line in order:
-        cells = range(40)[:: -1 if line % 2 else 1]
-        readings = [max(0, 300 - 200 * abs(at - peaks[line])) + creep * i for i, at in enumerate(cells)]
-        events += [f"line_{line}", "mark", *map(str, readings), "mark", "end"]
-    return " ".join(events)
 
 
 class MapCase(unittest.TestCase):
@@ -43,8 +33,11 @@ class MapCase(unittest.TestCase):
     def rows(self):
         return self.file.read_text().splitlines()
 
+    def cells(self):
+        return [row.split(",")[1:] for row in self.rows()]
+
     def peaks(self):
-        return [row.split(",")[1:].index("300") for row in self.rows()]
+        return [row.index("300") if "300" in row else None for row in self.cells()]
 
 
 class MapTest(MapCase):
@@ -74,6 +67,16 @@ class MapTest(MapCase):
         self.assertEqual(self.done.stdout, "0,90,0,0,0\n1,90,0,0,0\n")
         self.assertEqual(self.rows(), ["1,90,0,0,0", "2,,,,"])
 
+    def test_a_map_does_not_end_a_detour(self):
+        messages = self.log("0 0 2 4 6", "mark 1 2 mark leave 9000 map_0_0 mark 9000 mark end")
+        self.assertEqual((self.rows(), messages[1:]), (["0,,,,,,"], ["Still to walk: 0."]))
+        self.assertEqual(self.done.stdout, "0,0,1,,,,\n")
+
+    def test_the_highest_line_can_have_the_lowest_and_the_highest_reading(self):
+        events = "line_4294967295 mark -2147483648 2147483647 mark end map_4294967294_4294967295"
+        self.assertEqual(self.log("0 0 2", events)[1:], ["Still to walk: 4294967294."])
+        self.assertEqual(self.rows(), ["4294967294,,", "4294967295,4294967295,0"])
+
     def test_the_lag_is_measured(self):
         backward = ditches([16, 17, 22, 23], [3, 2, 1, 0])
         uneven = ditches([20, 18, 21, 19, 22, 26], range(6))
@@ -89,10 +92,28 @@ class MapTest(MapCase):
                 self.assertEqual(messages, [f"Mapped lines {first} to {last}: {lag}."])
                 self.assertEqual(self.peaks(), peaks)
 
+    def test_of_two_ditches_that_slant_opposite_ways_a_much_stronger_one_gives_its_lag(self):
+        def ground(at, line):
+            return ditch(at, 20 + 4 * line - line % 2) + ditch(at, 115 - 4 * line - line % 2) // 2
+
+        self.assertEqual(
+            self.log("12 0 120", f"{walk(120, range(12), ground)} map_0_11"),
+            ["Mapped lines 0 to 11: lag 1 (5 outward, 6 homeward)."],
+        )
+        self.assertEqual(self.peaks(), [20 + 4 * line for line in range(12)])
+
+    def test_pairs_on_both_sides_of_an_owed_line_count_together(self):
+        peaks = {0: 60, 1: 62, 2: 68, 3: 70, 5: 62, 6: 60, 7: 54, 8: 52, 9: 46}
+        self.assertEqual(
+            self.log("12 0 120", f"{ditches(peaks, peaks.keys(), width=120)} map_0_9_fill"),
+            ["Mapped lines 0 to 9: lag 2 (3 outward, 4 homeward).", "Cells filled: 9.", "Still to walk: 4."],
+        )
+        self.assertEqual(self.peaks(), [59, 63, 67, 71, None, 63, 59, 55, 51, 47])
+
     def test_a_flat_map_finds_the_lag_that_drift_hid(self):
-        walk = ([16, 17, 22, 23], [3, 2, 1, 0])
-        steady = (self.log("6 0 40", f"{ditches(*walk)} map_0_3"), self.rows())
-        drifted = ditches(*walk, creep=50)
+        backward = ([16, 17, 22, 23], [3, 2, 1, 0])
+        steady = (self.log("6 0 40", f"{ditches(*backward)} map_0_3"), self.rows())
+        drifted = ditches(*backward, creep=50)
         self.assertEqual(
             self.log("6 0 40", f"{drifted} map_0_3"),
             ["Mapped lines 0 to 3: no lag (0 outward, 0 homeward)."],
@@ -214,6 +235,12 @@ class FillTest(MapCase):
         self.assertEqual(self.log("3 0 3 6 9", f"{DETOUR} map_0_1_lag_3_fill")[1:], ["Cells filled: 4."])
         self.assertEqual(self.rows(), ["0,-1,0,0,,,,2,3,3", "1,-4,-4,-4,-3,-2,-1,0,1,2"])
 
+    def test_a_line_that_was_wholly_skipped_is_neither_filled_nor_owed(self):
+        events = "rejoin mark 1 2 mark end mark 1 2 mark rejoin end map_0_1_fill"
+        self.assertEqual(self.log("0 0 2", events), self.NOTHING_FILLED)
+        self.assertEqual((self.done.stdout, self.rows()), ("0,0,1\n1,,\n", ["0,0,1", "1,,"]))
+        self.assertIn("Saved line 1.", self.done.stderr.splitlines())
+
 
 class FileTest(MapCase):
     UNWRITABLE = "No map: the file can't be written."
@@ -260,9 +287,15 @@ class FileTest(MapCase):
         self.log("0 0 2", "map_0_0", path="link")
         self.assertEqual(self.rows(), ["0,,"])
 
+    def test_a_hard_link_keeps_the_earlier_map(self):
+        self.file.write_text("earlier")
+        os.link(self.file, self.folder / "old.csv")
+        self.log("0 0 2", "mark 1 2 mark end map_0_0")
+        self.assertEqual((self.rows(), (self.folder / "old.csv").read_text()), (["0,0,1"], "earlier"))
+
 
 class OwnFilesTest(MapCase):
-    """Saving a map never destroys a link, or the logger's own input or output."""
+    """Saving a map never destroys a symbolic link, or the logger's own input or output."""
 
     INPUT = "mark\n1\n2\nmark\nend\nmap 0 0\nmark\n5\n9\nmark\nend\n"
     ROWS = "0,0,1\n1,4,0\n"
@@ -348,7 +381,7 @@ Walk line 2 outward.
 class FieldTest(MapCase):
     def map_field(self, seed, options):
         self.log("12 0 40 80 120", f"{field_events(seed)} map_0_{field.LINES - 1}{options}")
-        return [row.split(",")[1:] for row in self.rows()]
+        return self.cells()
 
     def test_the_map_is_put_back_on_the_ground(self):
         for seed in range(10):
