@@ -284,13 +284,17 @@ fn draw(
   lags = if given_lag is none { lags_between(first, unmoved, max_lag) } else { List<Measured>() }
   outward = lags.filter(measured => measured.line % 2 == 0).map(measured => measured.cells)
   homeward = lags.filter(measured => measured.line % 2 == 1).map(measured => measured.cells)
-  map_lag = given_lag else lag.median_of_pairs(lags) else lag.mean_of_medians(outward, homeward)
+  chosen_lag =
+    given_lag else map_lag.median_of_pairs(lags) else map_lag.mean_of_medians(outward, homeward)
 
   var rows = List<MapRow>(), owed = List<Int>()
   for at, row in unmoved {
     line = first + at
     if row is some(cells) {
-      rows.push(MapRow { line, cells: lag.shifted(cells, lag.share(map_lag else 0, line)) })
+      rows.push(MapRow {
+        line,
+        cells: moves.shifted(cells, map_lag.share(chosen_lag else 0, line)),
+      })
     } else {
       rows.push(MapRow { line, cells: List<Int?>.filled(width, none) })
       owed.push(line)
@@ -300,7 +304,7 @@ fn draw(
   FieldMap {
     rows,
     owed,
-    lag: map_lag.map(cells => Int(cells)),
+    lag: chosen_lag.map(cells => Int(cells)),
     outward_lag_count: outward.size,
     homeward_lag_count: homeward.size,
   }

@@ -9,9 +9,12 @@ part field_map, laws
 import ./drift
 import ./events { has_no_readings_after, mark_count, was_off_line_after }
 import ./fill { blank_count, fill_row, is_filled_from }
-import ./lag { Lags, Measured }
+import ./lag { Measured }
+import ./map_lag
+import ./moves
 import ./pace
 import ./pass { Marks, Pass, is_ground_of, press_before }
+import ./recent_lags { Lags }
 import ./tilt
 
 pub type Reading = pace.Reading
@@ -325,11 +328,11 @@ export fn Survey.end_pass(edit self) -> Row fails Repeat {
   baseline = drift.baseline(raw)
   cells = drift.subtract(raw, baseline)
   measured = @measure_lag(cells)
-  lag.record(edit @lags, @line, measured)
+  recent_lags.record(edit @lags, @line, measured)
 
   // Outward rows are never moved, so a wrong estimate can't be passed on from row to row.
-  shift = if @direction() is :outward { 0 } else { lag.latest(@lags).correction() }
-  row = Row { line: @line, cells: lag.shifted(cells, shift), baseline, lag: measured, shift }
+  shift = if @direction() is :outward { 0 } else { recent_lags.latest(@lags).correction() }
+  row = Row { line: @line, cells: moves.shifted(cells, shift), baseline, lag: measured, shift }
   @unshifted[@line] = cells
   @line += 1
   row

@@ -1,5 +1,6 @@
-// Corrects for direction. A sensor that is carried ahead of the walker, or that answers late, puts
-// each anomaly off to one side going out and to the other coming home, so ditches look like zips.
+// Measures the lag between two neighboring rows. A sensor that is carried ahead of the walker, or
+// that answers late, puts each anomaly off to one side going out and to the other coming home, so
+// ditches look like zips.
 
 import ./anomalies { has_rival, heights, lines_up_anomaly }
 
@@ -8,143 +9,6 @@ pub type Offset = Int where -Int(u32.max_value()) <= it <= u32.max_value()
 
 // The lag of `line` against the line before it.
 pub data Measured { line: Size, cells: Offset }
-
-// Records the lag of a new row. Any row that it replaces had a part in its own line's lag and in
-// the next line's, so those are forgotten.
-pub fn record(edit lags: List<Measured>, line: Size, lag: Offset?) {
-  claim if lag is some(cells) { lags.last() == Measured { line, cells } }
-  claim if lag is some(cells) {
-    lags == apart_from(old lags, line) + [Measured { line, cells }]
-  } else {
-    lags == apart_from(old lags, line)
-  }
-
-  claim apart_from(lags, line) == apart_from(old lags, line)
-
-  // After two lines in a row that each have a lag, no older one counts.
-  claim if lag is some(cells) and (old lags).last() is some(before) and before.line + 1 == line {
-    latest(lags)
-      == if line % 2 == 0 {
-        Lags { outward: cells, homeward: before.cells }
-      } else {
-        Lags { outward: before.cells, homeward: cells }
-      }
-  }
-
-  lags.retain(other => other.line != line and other.line - 1 != line)
-  if lag is some(cells) { lags.push(Measured { line, cells }) }
-}
-
-spec fn apart_from(lags: [Measured], line: Int) -> [Measured] {
-  lags.filter(other => other.line != line and other.line - 1 != line)
-}
-
-// The latest lag that was measured in each direction.
-pub data Lags { outward: Offset? = none, homeward: Offset? = none }
-
-pub fn latest(lags: [Measured]) -> Lags {
-  Lags {
-    outward: lags.last_where(lag => lag.line % 2 == 0)?.cells,
-    homeward: lags.last_where(lag => lag.line % 2 == 1)?.cells,
-  }
-}
-
-// Returns how far to move a homeward row. A ditch that crosses the lines at a slant adds to the lag
-// in one direction what it takes away in the other, so the mean is the walker's own lag. Moving
-// each row by just its own lag would bend that ditch until it was square to the lines. So with only
-// one direction known, nothing is moved.
-pub fn Lags.correction(self) -> Offset {
-  spec known = [@outward, @homeward].filter_map(cells => cells)
-  claim result == if known.size < 2 { 0 } else { known.sum() / known.size }
-
-  // A row is never moved further, or another way, than some measured lag asks for.
-  claim result == 0 or any cells in known { 0 < result <= cells or cells <= result < 0 }
-
-  if @outward is some(outward) and @homeward is some(homeward) {
-    (outward + homeward) / 2
-  } else {
-    0
-  }
-}
-
-const min_pairs = 5
-
-// Returns the lag of a whole map from its lines' lags, which are in order, or none if they make too
-// few pairs. Two neighboring lines see the same slant, so their mean cancels it, as in
-// `Lags.correction`. The median leaves out the pair at a corner, and the odd false lag.
-pub fn median_of_pairs(lags: [Measured]) -> Offset? {
-  // It takes a lag in each direction, and is never larger than every lag that was measured.
-  claim if result is some(median) {
-    lags.any(lag => lag.line % 2 == 0)
-      and lags.any(lag => lag.line % 2 == 1)
-      and lags.any(lag => lag.cells.abs() >= median.abs())
-  }
-
-  var sums = List<Int>()
-  for at in 1..lags.size {
-    invariant every sum in sums { lags.any(lag => 2 * lag.cells.abs() >= sum.abs()) }
-
-    if lags[at - 1].line + 1 == lags[at].line { sums.push(lags[at - 1].cells + lags[at].cells) }
-  }
-
-  if sums.size < min_pairs { return none }
-
-  from_quarters(try twice_the_median(sums))
-}
-
-// Returns the lag of a map with few pairs, from those that were measured each way. The medians
-// leave out the odd false lag, and their mean cancels a steady slant.
-pub fn mean_of_medians(outward: [Offset], homeward: [Offset]) -> Offset? {
-  claim (result is none) == (outward.is_empty() or homeward.is_empty())
-
-  // It's never larger than every lag that was measured.
-  claim if result is some(mean) {
-    outward.any(lag => lag.abs() >= mean.abs()) or homeward.any(lag => lag.abs() >= mean.abs())
-  }
-
-  from_quarters(try twice_the_median(outward) + try twice_the_median(homeward))
-}
-
-// Rounds to whole cells, with halves going away from 0.
-fn from_quarters(quarters: Int) -> Offset {
-  require quarters.abs() <= 4 * Int(u32.max_value())
-
-  if quarters >= 0 { (quarters + 2) / 4 } else { (quarters - 2) / 4 }
-}
-
-// Doubling keeps the mean of two middles exact.
-fn twice_the_median(lags: [Int]) -> Int? {
-  proved require every lag in lags { lag.abs() <= 2 * Int(u32.max_value()) }
-  claim (result is none) == lags.is_empty()
-  claim if result is some(twice) { lags.any(lag => 2 * lag.abs() >= twice.abs()) }
-
-  if lags.is_empty() { return none }
-
-  sorted = lags.sorted()
-  sorted[(sorted.size - 1) / 2] + sorted[sorted.size / 2]
-}
-
-// Returns how far toward the last mark to move a line's row in a map that has this lag. Each pass
-// was late by about half of it, so this puts both directions back on the ground.
-pub fn share(lag: Offset, line: Int) -> Offset {
-  if line % 2 == 0 { -(lag / 2) } else { lag - lag / 2 }
-}
-
-// Moves the values `shift` cells along the row. A blank cell stays blank, because the obstacle is
-// where the marks say it is, and a cell that no value reaches becomes blank.
-pub fn shifted(cells: [Int?], shift: Offset) -> List<Int?> {
-  claim result.size == cells.size
-  claim every at in 0..cells.size {
-    result[at]
-      == if cells[at] is not none and 0 <= at - shift < cells.size {
-        cells[at - shift]
-      } else {
-        none
-      }
-  }
-
-  List.filled_by(cells.size, at => if cells[at] is none { none } else { try cells.get(at - shift) })
-}
 
 // How well two rows agree when one is slid along the other.
 data Fit {

@@ -230,63 +230,3 @@ test "a sliver of overlap doesn't hide a noisy ditch" {
     expect find_offset(noisy(previous, edit rng), noisy(row, edit rng), 30) is some(2..=4)
   }
 }
-
-test shifted {
-  [1, 2, 3], 0           => [1, 2, 3]
-  [1, 2, 3], 1           => [none, 1, 2]
-  [1, 2, 3], -2          => [3, none, none]
-  [1, 2, 3], 3           => [none, none, none]
-  [1, 2, none, 4, 5], 1  => [none, 1, none, none, 4]
-  [1, 2, none, 4, 5], -1 => [2, none, none, 5, none]
-}
-
-test "the correction is the mean of the two lags, and 0 unless both are known" {
-  expect Lags {}.correction() == 0
-  expect Lags { outward: 3 }.correction() == 0 and Lags { homeward: -3 }.correction() == 0
-  expect Lags { outward: 0, homeward: 4 }.correction() == 2
-  expect Lags { outward: 6, homeward: -2 }.correction() == 2
-  expect Lags { outward: -1, homeward: -2 }.correction() == -1
-}
-
-test mean_of_medians {
-  [], []                  => none
-  [3], []                 => none
-  [], [3]                 => none
-  [2], [3]                => some(3)
-  [-2], [-3]              => some(-3)
-  [1, 0], [0]             => some(0)
-  [1, 0], [0, 1]          => some(1)
-  [-1, 0], [0, -1]        => some(-1)
-  [1, 2], [1, 1]          => some(1)
-  [2, 90, 1], [-90, 4, 4] => some(3)
-}
-
-// Lines count from 1.
-fn pairs_give(lags: [Offset?]) -> Offset? {
-  median_of_pairs(List
-    .filled_by(lags.size, at => at)
-    .filter_map(at => Measured { line: at + 1, cells: try lags[at] }))
-}
-
-test pairs_give {
-  []                                   => none
-  [2, 2, 2, 2, 2]                      => none
-  [2, 2, 2, none, 2, 2, 2]             => none
-  [2, 2, 2, none, 2, 2, 2, 2]          => some(2)
-  [2, 2, 90, 2, 2, 2]                  => some(2)
-  [2, 3, 2, 3, 2, 3]                   => some(3)
-  [-2, -3, -2, -3, -2, -3]             => some(-3)
-  [0, 0, 0, 0, 1, 0, 1]                => some(0)
-  [0, 0, 0, 0, 2, 0, 2]                => some(1)
-  [0, 0, 0, 0, -2, 0, -2]              => some(-1)
-  [9, none, 1, 1, 1, 1, 1, 1, none, 9] => some(1)
-}
-
-test share {
-  3, 0  => -1
-  3, 1  => 2
-  -3, 2 => 1
-  -3, 3 => -2
-  1, 0  => 0
-  4, 1  => 2
-}

@@ -88,7 +88,7 @@ fn row_ignores_all_but_three_passes(
   if a_third?.lag is none { return b_third?.lag is none }
 
   a_third == b_third
-    and lag.latest(a.lags) == lag.latest(b.lags)
+    and recent_lags.latest(a.lags) == recent_lags.latest(b.lags)
     and a.unshifted.get(a.line - 1) == b.unshifted.get(b.line - 1)
 }
 

@@ -1,0 +1,66 @@
+// Chooses one lag for a finished map, and shares it between the two directions.
+
+import ./lag { Measured, Offset }
+
+const min_pairs = 5
+
+// Returns the lag of a whole map from its lines' lags, which are in order, or none if they make too
+// few pairs. Two neighboring lines see the same slant, so their mean cancels it, as in
+// `Lags.correction`. The median leaves out the pair at a corner, and the odd false lag.
+pub fn median_of_pairs(lags: [Measured]) -> Offset? {
+  // It takes a lag in each direction, and is never larger than every lag that was measured.
+  claim if result is some(median) {
+    lags.any(lag => lag.line % 2 == 0)
+      and lags.any(lag => lag.line % 2 == 1)
+      and lags.any(lag => lag.cells.abs() >= median.abs())
+  }
+
+  var sums = List<Int>()
+  for at in 1..lags.size {
+    invariant every sum in sums { lags.any(lag => 2 * lag.cells.abs() >= sum.abs()) }
+
+    if lags[at - 1].line + 1 == lags[at].line { sums.push(lags[at - 1].cells + lags[at].cells) }
+  }
+
+  if sums.size < min_pairs { return none }
+
+  from_quarters(try twice_the_median(sums))
+}
+
+// Returns the lag of a map with few pairs, from those that were measured each way. The medians
+// leave out the odd false lag, and their mean cancels a steady slant.
+pub fn mean_of_medians(outward: [Offset], homeward: [Offset]) -> Offset? {
+  claim (result is none) == (outward.is_empty() or homeward.is_empty())
+
+  // It's never larger than every lag that was measured.
+  claim if result is some(mean) {
+    outward.any(lag => lag.abs() >= mean.abs()) or homeward.any(lag => lag.abs() >= mean.abs())
+  }
+
+  from_quarters(try twice_the_median(outward) + try twice_the_median(homeward))
+}
+
+// Rounds to whole cells, with halves going away from 0.
+fn from_quarters(quarters: Int) -> Offset {
+  require quarters.abs() <= 4 * Int(u32.max_value())
+
+  if quarters >= 0 { (quarters + 2) / 4 } else { (quarters - 2) / 4 }
+}
+
+// Doubling keeps the mean of two middles exact.
+fn twice_the_median(lags: [Int]) -> Int? {
+  proved require every lag in lags { lag.abs() <= 2 * Int(u32.max_value()) }
+  claim (result is none) == lags.is_empty()
+  claim if result is some(twice) { lags.any(lag => 2 * lag.abs() >= twice.abs()) }
+
+  if lags.is_empty() { return none }
+
+  sorted = lags.sorted()
+  sorted[(sorted.size - 1) / 2] + sorted[sorted.size / 2]
+}
+
+// Returns how far toward the last mark to move a line's row in a map that has this lag. Each pass
+// was late by about half of it, so this puts both directions back on the ground.
+pub fn share(lag: Offset, line: Int) -> Offset {
+  if line % 2 == 0 { -(lag / 2) } else { lag - lag / 2 }
+}

@@ -1,0 +1,61 @@
+// Keeps the lags that are found as passes end, and says how far they move a homeward row.
+
+import ./lag { Measured, Offset }
+
+// Records the lag of a new row. Any row that it replaces had a part in its own line's lag and in
+// the next line's, so those are forgotten.
+pub fn record(edit lags: List<Measured>, line: Size, lag: Offset?) {
+  claim if lag is some(cells) { lags.last() == Measured { line, cells } }
+  claim if lag is some(cells) {
+    lags == apart_from(old lags, line) + [Measured { line, cells }]
+  } else {
+    lags == apart_from(old lags, line)
+  }
+
+  claim apart_from(lags, line) == apart_from(old lags, line)
+
+  // After two lines in a row that each have a lag, no older one counts.
+  claim if lag is some(cells) and (old lags).last() is some(before) and before.line + 1 == line {
+    latest(lags)
+      == if line % 2 == 0 {
+        Lags { outward: cells, homeward: before.cells }
+      } else {
+        Lags { outward: before.cells, homeward: cells }
+      }
+  }
+
+  lags.retain(other => other.line != line and other.line - 1 != line)
+  if lag is some(cells) { lags.push(Measured { line, cells }) }
+}
+
+spec fn apart_from(lags: [Measured], line: Int) -> [Measured] {
+  lags.filter(other => other.line != line and other.line - 1 != line)
+}
+
+// The latest lag that was measured in each direction.
+pub data Lags { outward: Offset? = none, homeward: Offset? = none }
+
+pub fn latest(lags: [Measured]) -> Lags {
+  Lags {
+    outward: lags.last_where(lag => lag.line % 2 == 0)?.cells,
+    homeward: lags.last_where(lag => lag.line % 2 == 1)?.cells,
+  }
+}
+
+// Returns how far to move a homeward row. A ditch that crosses the lines at a slant adds to the lag
+// in one direction what it takes away in the other, so the mean is the walker's own lag. Moving
+// each row by just its own lag would bend that ditch until it was square to the lines. So with only
+// one direction known, nothing is moved.
+pub fn Lags.correction(self) -> Offset {
+  spec known = [@outward, @homeward].filter_map(cells => cells)
+  claim result == if known.size < 2 { 0 } else { known.sum() / known.size }
+
+  // A row is never moved further, or another way, than some measured lag asks for.
+  claim result == 0 or any cells in known { 0 < result <= cells or cells <= result < 0 }
+
+  if @outward is some(outward) and @homeward is some(homeward) {
+    (outward + homeward) / 2
+  } else {
+    0
+  }
+}
