@@ -282,10 +282,7 @@ fn draw(
   claim if result.homeward_lag_count > 0 { has_lag(first, unmoved, max_lag, 1) }
 
   lags = if given_lag is none { lags_between(first, unmoved, max_lag) } else { List<Measured>() }
-  outward = lags.filter(measured => measured.line % 2 == 0).map(measured => measured.cells)
-  homeward = lags.filter(measured => measured.line % 2 == 1).map(measured => measured.cells)
-  chosen_lag =
-    given_lag else map_lag.median_of_pairs(lags) else map_lag.mean_of_medians(outward, homeward)
+  chosen_lag = given_lag else map_lag.choose(lags)
 
   var rows = List<MapRow>(), owed = List<Int>()
   for at, row in unmoved {
@@ -305,8 +302,8 @@ fn draw(
     rows,
     owed,
     lag: chosen_lag.map(cells => Int(cells)),
-    outward_lag_count: outward.size,
-    homeward_lag_count: homeward.size,
+    outward_lag_count: lags.count(measured => measured.line % 2 == 0),
+    homeward_lag_count: lags.count(measured => measured.line % 2 == 1),
   }
 }
 

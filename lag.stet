@@ -10,6 +10,10 @@ pub type Offset = Int where -Int(u32.max_value()) <= it <= u32.max_value()
 // The lag of `line` against the line before it.
 pub data Measured { line: Size, cells: Offset }
 
+pub spec fn has_both_directions(lags: [Measured]) -> Bool {
+  lags.any(measured => measured.line % 2 == 0) and lags.any(measured => measured.line % 2 == 1)
+}
+
 // How well two rows agree when one is slid along the other.
 data Fit {
   offset: Int,

@@ -1,18 +1,23 @@
 // Chooses one lag for a finished map, and shares it between the two directions.
 
-import ./lag { Measured, Offset }
+import ./lag { Measured, Offset, has_both_directions }
 
 const min_pairs = 5
 
-// Returns the lag of a whole map from its lines' lags, which are in order, or none if they make too
-// few pairs. Two neighboring lines see the same slant, so their mean cancels it, as in
-// `Lags.correction`. The median leaves out the pair at a corner, and the odd false lag.
-pub fn median_of_pairs(lags: [Measured]) -> Offset? {
+// Returns the lag of a whole map from its lines' lags, which are in order.
+pub fn choose(lags: [Measured]) -> Offset? {
   // It takes a lag in each direction, and is never larger than every lag that was measured.
+  claim (result is not none) == has_both_directions(lags)
+  claim if result is some(chosen) { lags.any(lag => lag.cells.abs() >= chosen.abs()) }
+
+  median_of_pairs(lags) else mean_of_medians(lags)
+}
+
+// Returns none if the lags make too few pairs. Two neighboring lines see the same slant, so their
+// mean cancels it. The median leaves out the pair at a corner, and the odd false lag.
+fn median_of_pairs(lags: [Measured]) -> Offset? {
   claim if result is some(median) {
-    lags.any(lag => lag.line % 2 == 0)
-      and lags.any(lag => lag.line % 2 == 1)
-      and lags.any(lag => lag.cells.abs() >= median.abs())
+    has_both_directions(lags) and lags.any(lag => lag.cells.abs() >= median.abs())
   }
 
   var sums = List<Int>()
@@ -27,16 +32,13 @@ pub fn median_of_pairs(lags: [Measured]) -> Offset? {
   from_quarters(try twice_the_median(sums))
 }
 
-// Returns the lag of a map with few pairs, from those that were measured each way. The medians
-// leave out the odd false lag, and their mean cancels a steady slant.
-pub fn mean_of_medians(outward: [Offset], homeward: [Offset]) -> Offset? {
-  claim (result is none) == (outward.is_empty() or homeward.is_empty())
+// The median of each direction leaves out the odd false lag, and their mean cancels a steady slant.
+fn mean_of_medians(lags: [Measured]) -> Offset? {
+  claim (result is not none) == has_both_directions(lags)
+  claim if result is some(mean) { lags.any(lag => lag.cells.abs() >= mean.abs()) }
 
-  // It's never larger than every lag that was measured.
-  claim if result is some(mean) {
-    outward.any(lag => lag.abs() >= mean.abs()) or homeward.any(lag => lag.abs() >= mean.abs())
-  }
-
+  outward = lags.filter(lag => lag.line % 2 == 0).map(lag => lag.cells)
+  homeward = lags.filter(lag => lag.line % 2 == 1).map(lag => lag.cells)
   from_quarters(try twice_the_median(outward) + try twice_the_median(homeward))
 }
 

@@ -1,4 +1,11 @@
-test mean_of_medians {
+fn medians_give(outward: [Offset], homeward: [Offset]) -> Offset? {
+  var lags = List<Measured>()
+  for at, cells in outward { lags.push(Measured { line: 2 * at + 2, cells }) }
+  for at, cells in homeward { lags.push(Measured { line: 2 * at + 1, cells }) }
+  mean_of_medians(lags.sorted_by(measured => measured.line))
+}
+
+test medians_give {
   [], []                  => none
   [3], []                 => none
   [], [3]                 => none
