@@ -3,6 +3,7 @@
 import random
 import ./events { Event }
 import ./gridder { FieldMap, MapRow, Reading, Row, Survey }
+import ./ground { ditch, readings_along }
 import ./walks { Field, Outcome, Step, take_step }
 
 // The model keeps every good pass as it was before the move, and looks back through them all.
@@ -450,7 +451,7 @@ test "maps of a wandering ditch agree with the model, with any number of pairs" 
   for line in 0..12 {
     peak = rng.between(15, 25)
     readings: List<Event> =
-      List.filled_by(40, at => :reading(Reading(max(0, 300 - 200 * (at - peak).abs()))))
+      readings_along(line, 40, at => ditch(at, peak)).map(value => :reading(value))
     _ = compare_step(edit survey, edit model, Step { events: [Event.mark] + readings + [:mark] })
     expect survey.map(0, u32(line)) == model.map(0, line, false, none)
   }

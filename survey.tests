@@ -17,18 +17,20 @@ fn walk_field(seed: Int) -> (Survey, List<(Step, Outcome)>) {
   (Survey.new(field.marks, field.max_lag), log)
 }
 
+// The same step, with the instrument's level higher by `rise`.
+fn raised(step: Step, rise: Reading) -> Step {
+  events: List<Event> =
+    step.events.map(event => if event is :reading(value) { :reading(value + rise) } else { event })
+
+  Step { ..step, events }
+}
+
 test "each pass can have its own level, and only the baselines change" (seed: u32) {
   (fresh, log) = walk_field(seed)
   var survey = fresh, rng = random.new(seed)
   for (step, outcome) in log {
     rise = Reading(rng.between(-2_000_000_000, 2_000_000_000))
-    raised: List<Event> = step.events.map(event => if event is :reading(value) {
-      :reading(value + rise)
-    } else {
-      event
-    })
-
-    expect take_step(edit survey, Step { ..step, events: raised })
+    expect take_step(edit survey, raised(step, rise))
       == if outcome is :row(row) {
         :row(Row { ..row, baseline: row.baseline.map(level => level + rise) })
       } else {
@@ -141,14 +143,8 @@ test "a map is the same from just its lines' latest good passes, in any order an
   rng.shuffle(edit lines)
   for line in lines {
     rise = Reading(rng.between(-2_000_000_000, 2_000_000_000))
-    events: List<Event> = latest[line].events.map(event => if event is :reading(value) {
-      :reading(value + rise)
-    } else {
-      event
-    })
-
     tidy.go_to_line(u32(line))
-    _ = take_step(edit tidy, Step { events })
+    _ = take_step(edit tidy, raised(latest[line], rise))
   }
 
   expect tidy.map(u32(first), u32(last), is_flat) == survey.map(u32(first), u32(last), is_flat)
