@@ -70,6 +70,14 @@ pub fn survey_with_peaks(peaks: [Int], order: [u32], creep: Int = 0) -> Survey {
   survey
 }
 
+// Line 0 skips the middle 3 of its 9 cells, and line 1 has them all.
+pub fn survey_with_a_detour() -> Survey {
+  var survey = Survey.new([0, 3, 6, 9], 3)
+  _ = play(edit survey, "mark 1 2 3 mark leave 99 rejoin mark 4 5 6 mark")
+  _ = play(edit survey, "mark 9 8 7 mark 6 5 4 mark 3 2 1 mark")
+  survey
+}
+
 // Writes the rows as the logger does, with " / " between them.
 pub fn csv_of(map: FieldMap) -> Text {
   rows = map.rows.map(row => {
