@@ -47,7 +47,7 @@ export fn Survey.map(
     fails :lines_backward
   } else if last - first >= 10_000 {
     fails :too_many_lines
-  } else if given_lag is some(cells) and cells.abs() > @max_lag {
+  } else if given_lag is some(lag) and lag.abs() > @max_lag {
     fails :lag_too_large
   } else {
     succeeds
@@ -62,7 +62,7 @@ export fn Survey.map(
   // A line is owed just if it has no good pass.
   claim if succeeds {
     every line: Int {
-      result.owed.has(line) == (first <= line <= last and not @unshifted.has(line))
+      result.owed.has(line) == (first <= line <= last and not @good_passes.has(line))
     }
   }
 
@@ -71,12 +71,12 @@ export fn Survey.map(
   // A row is its line's latest good pass, flattened if that was asked for, and moved by its share.
   claim if succeeds {
     every row in result.rows {
-      if @unshifted.get(row.line) is some(kept) {
+      if @good_passes.get(row.line) is some(good_pass) {
         shift = share_of(result.lag else 0, row.line)
         if is_flat {
-          is_moved(row.cells, tilt.flattened(kept), shift)
+          is_moved(row.cells, tilt.flattened(good_pass), shift)
         } else {
-          is_moved(row.cells, kept, shift)
+          is_moved(row.cells, good_pass, shift)
         }
       }
     }
@@ -87,7 +87,7 @@ export fn Survey.map(
     every row in result.rows {
       every at, cell in row.cells {
         if cell is not none {
-          @unshifted.get(row.line) is some(kept) and kept[at] is not none
+          @good_passes.get(row.line) is some(good_pass) and good_pass[at] is not none
         }
       }
     }
@@ -104,12 +104,12 @@ export fn Survey.map(
 
   // So no row is moved on the evidence of one direction alone.
   claim if succeeds and given_lag is none and result.lag is not none {
-    unmoved_rows = range_list(Int(first), last + 1).map(line => @unmoved_row(line, is_flat))
-    has_lag(first, unmoved_rows, @max_lag, 0) and has_lag(first, unmoved_rows, @max_lag, 1)
+    prepared_rows = range_list(Int(first), last + 1).map(line => @prepared_row(line, is_flat))
+    has_lag(first, prepared_rows, @max_lag, 0) and has_lag(first, prepared_rows, @max_lag, 1)
   }
 
   // No row is moved too far.
-  claim if succeeds and result.lag is some(cells) { cells.abs() <= @max_lag }
+  claim if succeeds and result.lag is some(lag) { lag.abs() <= @max_lag }
 
   // Nothing is filled unless that's asked for.
   claim if succeeds { result.filled_count == 0 }
@@ -118,10 +118,10 @@ export fn Survey.map(
 
   count = Int(last) - first + 1
   if count > max_map_lines { fail :too_many_lines }
-  if given_lag is some(cells) and not -Int(@max_lag) <= cells <= @max_lag { fail :lag_too_large }
+  if given_lag is some(lag) and not -Int(@max_lag) <= lag <= @max_lag { fail :lag_too_large }
 
-  unmoved = List.filled_by(count, at => @unmoved_row(first + at, is_flat))
-  draw(first, unmoved, @marks[@marks.size - 1], @max_lag, given_lag.map(cells => lag.Offset(cells)))
+  prepared = List.filled_by(count, at => @prepared_row(first + at, is_flat))
+  draw(first, prepared, @marks[@marks.size - 1], @max_lag, given_lag.map(lag => Offset(lag)))
 }
 
 // Returns what `map` does, with its small holes closed. Each blank cell takes the nearest value in
@@ -141,7 +141,7 @@ export fn Survey.filled_map(
     fails :lines_backward
   } else if last - first >= 10_000 {
     fails :too_many_lines
-  } else if given_lag is some(cells) and cells.abs() > @max_lag {
+  } else if given_lag is some(lag) and lag.abs() > @max_lag {
     fails :lag_too_large
   } else {
     succeeds
@@ -160,8 +160,8 @@ export fn Survey.filled_map(
   // Each walked row is filled from what it had, and the count is of the blanks that went.
   claim if succeeds and unfilled is some(plain) {
     every at, row in result.rows {
-      if @unshifted.get(row.line) is some(kept) {
-        is_filled_from(row.cells, plain.rows[at].cells, kept)
+      if @good_passes.get(row.line) is some(good_pass) {
+        is_filled_from(row.cells, plain.rows[at].cells, good_pass)
       }
     }
   }
@@ -192,7 +192,7 @@ export fn Survey.filled_map(
     every row in result.rows {
       every at, cell in row.cells {
         if cell is not none {
-          @unshifted.get(row.line) is some(kept) and kept[at] is not none
+          @good_passes.get(row.line) is some(good_pass) and good_pass[at] is not none
         }
       }
     }
@@ -202,7 +202,9 @@ export fn Survey.filled_map(
   for at, edit row in map.rows {
     invariant 0 <= map.filled_count <= at * Int(u32.max_value())
 
-    if @unshifted.get(row.line) is some(kept) { map.filled_count += fill_row(edit row.cells, kept) }
+    if @good_passes.get(row.line) is some(good_pass) {
+      map.filled_count += fill_row(edit row.cells, good_pass)
+    }
   }
 
   map
@@ -213,12 +215,8 @@ spec fn is_rising(lines: [Int]) -> Bool {
 }
 
 // How far toward the last mark a line's row belongs. The two directions' moves make up the lag.
-spec fn share_of(cells: Int, line: Int) -> Int {
-  if line % 2 == 0 {
-    -cells.sign() * (cells.abs() / 2)
-  } else {
-    cells.sign() * ((cells.abs() + 1) / 2)
-  }
+spec fn share_of(lag: Int, line: Int) -> Int {
+  if line % 2 == 0 { -lag.sign() * (lag.abs() / 2) } else { lag.sign() * ((lag.abs() + 1) / 2) }
 }
 
 // Whether each cell has the value from `shift` cells away, if both places were walked.
@@ -240,32 +238,32 @@ spec fn has_lag(first: Int, rows: [List<Int?>?], max_lag: u32, parity: Int) -> B
       and rows[at - 1] is some(previous)
       and rows[at] is some(row)
       and previous.size == row.size <= u32.max_value()
-      and lag.find_offset(previous, row, max_lag) is not none
+      and find_offset(previous, row, max_lag) is not none
   }
 }
 
-// Returns none if the line is owed.
-fn Survey.unmoved_row(self, line: Int, is_flat: Bool) -> List<Int?>? {
-  cells = try @unshifted.get(line)
-  if is_flat { tilt.flattened(cells) } else { copy cells }
+// Returns the line's row as it is before the move, or none if the line is owed.
+fn Survey.prepared_row(self, line: Int, is_flat: Bool) -> List<Int?>? {
+  good_pass = try @good_passes.get(line)
+  if is_flat { tilt.flattened(good_pass) } else { copy good_pass }
 }
 
 // This isn't given the survey, so nothing but the map's own rows can have a say in it.
 fn draw(
   first: u32,
-  unmoved: [List<Int?>?],
+  prepared: [List<Int?>?],
   width: u32,
   max_lag: u32,
-  given_lag: lag.Offset?,
+  given_lag: Offset?,
 ) -> FieldMap {
-  proved require every row in unmoved {
+  proved require every row in prepared {
     if row is some(cells) { cells.size == width }
   }
 
-  claim result.rows.size == unmoved.size
+  claim result.rows.size == prepared.size
   claim every at, row in result.rows {
     row.line == first + at
-      and if unmoved[at] is some(cells) {
+      and if prepared[at] is some(cells) {
         is_moved(row.cells, cells, share_of(result.lag else 0, first + at))
       } else {
         row.cells.size == width and every cell in row.cells { cell is none }
@@ -274,18 +272,18 @@ fn draw(
 
   claim every line: Int {
     result.owed.has(line)
-      == (first <= line < first + unmoved.size and unmoved[line - first] is none)
+      == (first <= line < first + prepared.size and prepared[line - first] is none)
   }
 
   claim is_rising(result.owed)
-  claim if result.outward_lag_count > 0 { has_lag(first, unmoved, max_lag, 0) }
-  claim if result.homeward_lag_count > 0 { has_lag(first, unmoved, max_lag, 1) }
+  claim if result.outward_lag_count > 0 { has_lag(first, prepared, max_lag, 0) }
+  claim if result.homeward_lag_count > 0 { has_lag(first, prepared, max_lag, 1) }
 
-  lags = if given_lag is none { lags_between(first, unmoved, max_lag) } else { List<Measured>() }
+  lags = if given_lag is none { lags_between(first, prepared, max_lag) } else { List<Measured>() }
   chosen_lag = given_lag else map_lag.choose(lags)
 
   var rows = List<MapRow>(), owed = List<Int>()
-  for at, row in unmoved {
+  for at, row in prepared {
     line = first + at
     if row is some(cells) {
       rows.push(MapRow {
@@ -301,7 +299,7 @@ fn draw(
   FieldMap {
     rows,
     owed,
-    lag: chosen_lag.map(cells => Int(cells)),
+    lag: chosen_lag.map(lag => Int(lag)),
     outward_lag_count: lags.count(measured => measured.line % 2 == 0),
     homeward_lag_count: lags.count(measured => measured.line % 2 == 1),
   }
@@ -313,12 +311,12 @@ fn lags_between(first: u32, rows: [List<Int?>?], max_lag: u32) -> List<Measured>
     if rows[at - 1] is some(previous) and rows[at] is some(row) { previous.size == row.size }
   }
 
-  claim every measured in result { measured.cells.abs() <= max_lag }
+  claim every measured in result { measured.lag.abs() <= max_lag }
   claim every measured in result {
     first < measured.line < first + rows.size
       and rows[measured.line - first - 1] is some(previous)
       and rows[measured.line - first] is some(row)
-      and lag.find_offset(previous, row, max_lag) is not none
+      and find_offset(previous, row, max_lag) is not none
   }
 
   var lags = List<Measured>()
@@ -326,9 +324,7 @@ fn lags_between(first: u32, rows: [List<Int?>?], max_lag: u32) -> List<Measured>
     previous = rows[at - 1] else continue
     row = rows[at] else continue
     line = first + at
-    if lag.measure(previous, row, line, max_lag) is some(cells) {
-      lags.push(Measured { line, cells })
-    }
+    if measure(previous, row, line, max_lag) is some(lag) { lags.push(Measured { line, lag }) }
   }
 
   lags

@@ -3,11 +3,11 @@
 // How many cells away a value can be copied from.
 const reach = 3
 
-// Gives each blank cell the nearest value that the row had, and returns how many got one. `unmoved`
-// is the row as it was walked, so its blanks are the ground that was skipped, which stays blank.
-pub fn fill_row(edit cells: List<Int?>, unmoved: [Int?]) -> Size {
-  proved require cells.size == unmoved.size
-  claim is_filled_from(cells, old cells, unmoved)
+// Gives each blank cell the nearest value that the row had, and returns how many got one. The
+// blanks of the row's `good_pass` are the ground that was skipped, which stays blank.
+pub fn fill_row(edit cells: List<Int?>, good_pass: [Int?]) -> Size {
+  proved require cells.size == good_pass.size
+  claim is_filled_from(cells, old cells, good_pass)
   claim result == blank_count(old cells) - blank_count(cells)
   claim result <= cells.size
 
@@ -15,7 +15,7 @@ pub fn fill_row(edit cells: List<Int?>, unmoved: [Int?]) -> Size {
   before = copy cells
   var count = 0
   for at, cell in before {
-    if cell is none and unmoved[at] is not none and nearest_value(before, at) is some(value) {
+    if cell is none and good_pass[at] is not none and nearest_value(before, at) is some(value) {
       cells[at] = value
       count += 1
     }
@@ -28,10 +28,10 @@ pub spec fn blank_count(cells: [Int?]) -> Int { cells.count(cell => cell is none
 
 // Whether each blank of walked ground has the first value in order of nearness, and the other cells
 // are as they were.
-pub spec fn is_filled_from(filled: [Int?], cells: [Int?], unmoved: [Int?]) -> Bool {
-  filled.size == cells.size == unmoved.size and every at in 0..cells.size {
+pub spec fn is_filled_from(filled: [Int?], cells: [Int?], good_pass: [Int?]) -> Bool {
+  filled.size == cells.size == good_pass.size and every at in 0..cells.size {
     filled[at]
-      == if cells[at] is none and unmoved[at] is not none {
+      == if cells[at] is none and good_pass[at] is not none {
         value_at(cells, at - 1)
           else value_at(cells, at + 1)
           else value_at(cells, at - 2)

@@ -9,7 +9,7 @@ part field_map, laws
 import ./drift
 import ./events { has_no_readings_after, mark_count, was_off_line_after }
 import ./fill { blank_count, fill_row, is_filled_from }
-import ./lag { Measured }
+import ./lag { Measured, Offset, find_offset, measure }
 import ./map_lag
 import ./moves
 import ./pace
@@ -33,7 +33,8 @@ pub data Row {
   baseline: Reading?,
 
   // How many cells later in its walk this pass met the anomalies of the line before. It's none if
-  // the two lines share no clear anomaly within `max_lag`.
+  // the two lines share no clear anomaly within `max_lag`, or if a rival ditch that's over half as
+  // strong would give another lag.
   lag: Int?,
 
   // How many cells toward the last mark the values were moved, to correct for lag.
@@ -64,12 +65,13 @@ pub type Survey {
   // The lags between rows that haven't been replaced, oldest first.
   lags: List<Measured> = [],
 
-  // Each line's latest good pass, before any shift, to measure the next line's lag against.
-  unshifted: Map<Int, List<Int?>> = Map(),
+  // Each line's latest good pass, less its baseline and never moved. Every map is drawn from these,
+  // and a new pass's lag is measured against that of the line before.
+  good_passes: Map<Int, List<Int?>> = Map(),
 }
-  claim every _, cells in @unshifted { cells.size == @width() }
-  claim every _, cells in @unshifted { drift.is_in_range(cells) }
-  claim every measured in @lags { measured.cells.abs() <= @max_lag }
+  claim every _, good_pass in @good_passes { good_pass.size == @width() }
+  claim every _, good_pass in @good_passes { drift.is_in_range(good_pass) }
+  claim every measured in @lags { measured.lag.abs() <= @max_lag }
   claim every method { @marks == old @marks and @max_lag == old @max_lag }
 
   // Until a pass ends, nothing that the walker does in it affects the rest of the survey.
@@ -112,7 +114,7 @@ export fn Survey.new(marks: [u32], max_lag: u32) -> Survey fails BadMarks {
   }
 
   claim if succeeds {
-    result.pass.events.is_empty() and result.lags.is_empty() and result.unshifted.is_empty()
+    result.pass.events.is_empty() and result.lags.is_empty() and result.good_passes.is_empty()
   }
 
   if marks.size < 2 { fail :fewer_than_two }
@@ -260,17 +262,17 @@ export fn Survey.end_pass(edit self) -> Row fails Repeat {
 
   // The row is kept as it was before the move, and no other line's row changes.
   claim if succeeds {
-    @unshifted.get(result.line) is some(kept) and every at in 0..@width() {
+    @good_passes.get(result.line) is some(good_pass) and every at in 0..@width() {
       if ground[at] is some(value) {
-        result.baseline is some(level) and kept[at] is some(cell) and cell == value - level
+        result.baseline is some(level) and good_pass[at] is some(cell) and cell == value - level
       } else {
-        kept[at] is none
+        good_pass[at] is none
       }
     }
   }
 
   claim every other: Int {
-    other == old @line or @unshifted.get(other) == (old @unshifted).get(other)
+    other == old @line or @good_passes.get(other) == (old @good_passes).get(other)
   }
 
   claim identical(self, Survey {
@@ -279,14 +281,14 @@ export fn Survey.end_pass(edit self) -> Row fails Repeat {
     is_waiting: @is_waiting,
     line: @line,
     lags: @lags,
-    unshifted: @unshifted,
+    good_passes: @good_passes,
   })
 
   // So lag is measured between two rows that were never moved.
   claim if succeeds {
-    if (old @unshifted).get(result.line - 1) is some(previous)
-        and lag.find_offset(previous, @unshifted[result.line], @max_lag) is some(offset) {
-      result.lag is some(late) and late == if way is :outward { offset } else { -offset }
+    if (old @good_passes).get(result.line - 1) is some(previous)
+        and find_offset(previous, @good_passes[result.line], @max_lag) is some(offset) {
+      result.lag is some(lag) and lag == if way is :outward { offset } else { -offset }
     } else {
       result.lag is none
     }
@@ -295,8 +297,8 @@ export fn Survey.end_pass(edit self) -> Row fails Repeat {
   // It joins the other lags, apart from any that came from an earlier row for this line.
   claim if succeeds {
     others = (old @lags).filter(other => other.line != old @line and other.line - 1 != old @line)
-    if result.lag is some(cells) {
-      @lags == others + [Measured { line: old @line, cells }]
+    if result.lag is some(lag) {
+      @lags == others + [Measured { line: old @line, lag }]
     } else {
       @lags == others
     }
@@ -304,8 +306,8 @@ export fn Survey.end_pass(edit self) -> Row fails Repeat {
 
   // Only a homeward row is moved, by just what the latest lags call for, and never too far.
   claim if succeeds {
-    outward = @lags.last_where(measured => measured.line % 2 == 0)?.cells
-    homeward = @lags.last_where(measured => measured.line % 2 == 1)?.cells
+    outward = @lags.last_where(measured => measured.line % 2 == 0)?.lag
+    homeward = @lags.last_where(measured => measured.line % 2 == 1)?.lag
     result.shift == if way is :outward { 0 } else { Lags { outward, homeward }.correction() }
   }
 
@@ -326,14 +328,14 @@ export fn Survey.end_pass(edit self) -> Row fails Repeat {
 
   raw = walked.lay_out(@marks, @direction())
   baseline = drift.baseline(raw)
-  cells = drift.subtract(raw, baseline)
-  measured = @measure_lag(cells)
-  recent_lags.record(edit @lags, @line, measured)
+  good_pass = drift.subtract(raw, baseline)
+  lag = @measure_lag(good_pass)
+  recent_lags.record(edit @lags, @line, lag)
 
   // Outward rows are never moved, so a wrong estimate can't be passed on from row to row.
   shift = if @direction() is :outward { 0 } else { recent_lags.latest(@lags).correction() }
-  row = Row { line: @line, cells: moves.shifted(cells, shift), baseline, lag: measured, shift }
-  @unshifted[@line] = cells
+  row = Row { line: @line, cells: moves.shifted(good_pass, shift), baseline, lag, shift }
+  @good_passes[@line] = good_pass
   @line += 1
   row
 }
@@ -346,8 +348,8 @@ fn Survey.reason_to_repeat(self, walked: Pass) -> Repeat? {
   none
 }
 
-fn Survey.measure_lag(self, cells: [Int?]) -> lag.Offset? {
-  proved require cells.size == @width()
+fn Survey.measure_lag(self, good_pass: [Int?]) -> Offset? {
+  proved require good_pass.size == @width()
 
-  lag.measure(try @unshifted.get(@line - 1), cells, @line, @max_lag)
+  measure(try @good_passes.get(@line - 1), good_pass, @line, @max_lag)
 }

@@ -6,7 +6,7 @@
 pub type Offset = Int where -Int(u32.max_value()) <= it <= u32.max_value()
 
 // The lag of `line` against the line before it.
-pub data Measured { line: Size, cells: Offset }
+pub data Measured { line: Size, lag: Offset }
 
 pub spec fn has_both_directions(lags: [Measured]) -> Bool {
   lags.any(measured => measured.line % 2 == 0) and lags.any(measured => measured.line % 2 == 1)
@@ -50,27 +50,24 @@ pub fn measure(previous: [Int?], row: [Int?], line: Int, max_lag: u32) -> Offset
 // - It's the best fit, within the limit, and neither a slope nor noise could explain it.
 // - It lines up something higher than rounding could make.
 // - No rival offset lines up other anomalies that are over half as strong.
-pub fn find_offset(previous: [Int?], row: [Int?], max_offset: u32) -> Offset? {
+pub fn find_offset(previous: [Int?], row: [Int?], max_lag: u32) -> Offset? {
   require previous.size == row.size
-  claim if result is some(offset) { offset.abs() <= max_offset }
+  claim if result is some(offset) { offset.abs() <= max_lag }
   claim if result is some(offset) { shared_cells(previous, row, offset, row.size) >= 16 }
 
-  offset = try best_offset(previous, row, max_offset)
+  offset = try best_offset(previous, row, max_lag)
   overlay = Overlay.new(previous, row, offset)
-  if overlay.beats_rounding() and not overlay.has_rival(max_offset) { offset } else { none }
+  if overlay.beats_rounding() and not overlay.has_rival(max_lag) { offset } else { none }
 }
 
 // An offset can win just by sliding a nail off the end, or behind a blank. So this searches again
 // on only the cells that it compared, and takes whichever of the two lines up more.
-fn best_offset(previous: [Int?], row: [Int?], max_offset: u32) -> Offset? {
+fn best_offset(previous: [Int?], row: [Int?], max_lag: u32) -> Offset? {
   require previous.size == row.size
 
-  first = try best_fit(previous, row, max_offset)
-  second = try best_fit(
-    met_by(previous, row, first.offset),
-    met_by(row, previous, -first.offset),
-    max_offset,
-  )
+  first = try best_fit(previous, row, max_lag)
+  second =
+    try best_fit(met_by(previous, row, first.offset), met_by(row, previous, -first.offset), max_lag)
   if fit_at(previous, row, second.offset) is some(fit) and fit.matched() > first.matched() {
     second.offset
   } else {
@@ -79,22 +76,22 @@ fn best_offset(previous: [Int?], row: [Int?], max_offset: u32) -> Offset? {
 }
 
 // Returns none unless the fit is within the limit, and neither a slope nor noise could explain it.
-fn best_fit(previous: [Int?], row: [Int?], max_offset: u32) -> Fit? {
+fn best_fit(previous: [Int?], row: [Int?], max_lag: u32) -> Fit? {
   require previous.size == row.size
   claim if result is some(fit) {
-    fit.offset.abs() <= min(Int(max_offset), row.size)
+    fit.offset.abs() <= min(Int(max_lag), row.size)
       and shared_cells(previous, row, fit.offset, row.size) >= min_overlap
   }
 
   // Looking one cell too far tells a fit at the limit from one that is still improving there.
-  reach = min(Int(max_offset) + 1, row.size)
+  reach = min(Int(max_lag) + 1, row.size)
   var fits = List<Fit>()
   for offset in -reach..=reach {
     if fit_at(previous, row, offset) is some(fit) { fits.push(fit) }
   }
 
   best = try nearest_good_peak(fits)
-  if not -Int(max_offset) <= best.offset <= max_offset { return none }
+  if not -Int(max_lag) <= best.offset <= max_lag { return none }
   if not fits.any(other => other.is_clearly_worse(best)) { return none }
   if not beats_smooth_noise(best, pairs_at(previous, row, best.offset)) { return none }
 
@@ -243,8 +240,8 @@ fn Overlay.beats_rounding(self) -> Bool {
 
 // If two ditches ask for different offsets, the nearer is one ditch's going out and the other's
 // coming home, so their slants don't cancel. Both rows are asked, as the ditches may meet in one.
-fn Overlay.has_rival(self, max_offset: u32) -> Bool {
-  reach = min(Int(max_offset), @row.size)
+fn Overlay.has_rival(self, max_lag: u32) -> Bool {
+  reach = min(Int(max_lag), @row.size)
   has_rival_in(@previous, @row, @offset, reach) or has_rival_in(@row, @previous, -@offset, reach)
 }
 

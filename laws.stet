@@ -59,7 +59,7 @@ fn replaced_pass_leaves_no_trace(take survey: Survey, line: u32, bad: Pass, good
   redone_row = row_for(edit redone, good)
   if row is none { return redone_row is none }
 
-  row == redone_row and survey.lags == redone.lags and survey.unshifted == redone.unshifted
+  row == redone_row and survey.lags == redone.lags and survey.good_passes == redone.good_passes
 }
 
 // Errors don't add up. Where lag can be measured, a row depends on its own pass and the two before
@@ -89,7 +89,7 @@ fn row_ignores_all_but_three_passes(
 
   a_third == b_third
     and recent_lags.latest(a.lags) == recent_lags.latest(b.lags)
-    and a.unshifted.get(a.line - 1) == b.unshifted.get(b.line - 1)
+    and a.good_passes.get(a.line - 1) == b.good_passes.get(b.line - 1)
 }
 
 // The instrument's level doesn't show. If it's higher by `rise` throughout a pass, only that row's
@@ -118,7 +118,7 @@ fn level_changes_only_the_baseline(
     proof ground_rises(ground, higher, pass.events, raised.events, marks, way, rise, marks.size - 1)
     prove cells_rise(ground, higher, rise)
     proof baseline_rises(ground, higher, rise)
-    prove survey.unshifted[line] == drifted.unshifted[line]
+    prove survey.good_passes[line] == drifted.good_passes[line]
     prove row.lag == other.lag
     prove row.shift == other.shift
     prove row.cells == other.cells
@@ -136,7 +136,7 @@ fn level_changes_only_the_baseline(
 spec fn agree_on(a: Survey, b: Survey, first: Int, last: Int) -> Bool {
   a.marks == b.marks
     and a.max_lag == b.max_lag
-    and every line in first..=last { a.unshifted.get(line) == b.unshifted.get(line) }
+    and every line in first..=last { a.good_passes.get(line) == b.good_passes.get(line) }
 }
 
 // Returns none if the request is refused.
@@ -201,7 +201,7 @@ fn filled_map_ignores_all_but_its_own_lines(
 // What's kept of a good pass doesn't depend on what was walked before it, on its line or any other.
 // Nor does a later pass of another line change it, as `end_pass` claims. So two walks with the same
 // latest good passes agree on those lines, whatever their order.
-fn kept_row_ignores_the_past(take a: Survey, take b: Survey, pass: Pass) -> Bool {
+fn good_pass_ignores_the_past(take a: Survey, take b: Survey, pass: Pass) -> Bool {
   require a.marks == b.marks, a.line == b.line, not a.is_waiting, not b.is_waiting
   claim result
 
@@ -210,5 +210,5 @@ fn kept_row_ignores_the_past(take a: Survey, take b: Survey, pass: Pass) -> Bool
   b_row = row_for(edit b, pass)
   if a_row is none { return b_row is none }
 
-  a.unshifted.get(line) == b.unshifted.get(line)
+  a.good_passes.get(line) == b.good_passes.get(line)
 }

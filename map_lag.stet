@@ -8,7 +8,7 @@ const min_pairs = 5
 pub fn choose(lags: [Measured]) -> Offset? {
   // It takes a lag in each direction, and is never larger than every lag that was measured.
   claim (result is not none) == has_both_directions(lags)
-  claim if result is some(chosen) { lags.any(lag => lag.cells.abs() >= chosen.abs()) }
+  claim if result is some(chosen) { lags.any(measured => measured.lag.abs() >= chosen.abs()) }
 
   median_of_pairs(lags) else mean_of_medians(lags)
 }
@@ -17,14 +17,14 @@ pub fn choose(lags: [Measured]) -> Offset? {
 // mean cancels it. The median leaves out the pair at a corner, and the odd false lag.
 fn median_of_pairs(lags: [Measured]) -> Offset? {
   claim if result is some(median) {
-    has_both_directions(lags) and lags.any(lag => lag.cells.abs() >= median.abs())
+    has_both_directions(lags) and lags.any(measured => measured.lag.abs() >= median.abs())
   }
 
   var sums = List<Int>()
   for at in 1..lags.size {
-    invariant every sum in sums { lags.any(lag => 2 * lag.cells.abs() >= sum.abs()) }
+    invariant every sum in sums { lags.any(measured => 2 * measured.lag.abs() >= sum.abs()) }
 
-    if lags[at - 1].line + 1 == lags[at].line { sums.push(lags[at - 1].cells + lags[at].cells) }
+    if lags[at - 1].line + 1 == lags[at].line { sums.push(lags[at - 1].lag + lags[at].lag) }
   }
 
   if sums.size < min_pairs { return none }
@@ -35,10 +35,10 @@ fn median_of_pairs(lags: [Measured]) -> Offset? {
 // The median of each direction leaves out the odd false lag, and their mean cancels a steady slant.
 fn mean_of_medians(lags: [Measured]) -> Offset? {
   claim (result is not none) == has_both_directions(lags)
-  claim if result is some(mean) { lags.any(lag => lag.cells.abs() >= mean.abs()) }
+  claim if result is some(mean) { lags.any(measured => measured.lag.abs() >= mean.abs()) }
 
-  outward = lags.filter(lag => lag.line % 2 == 0).map(lag => lag.cells)
-  homeward = lags.filter(lag => lag.line % 2 == 1).map(lag => lag.cells)
+  outward = lags.filter(measured => measured.line % 2 == 0).map(measured => measured.lag)
+  homeward = lags.filter(measured => measured.line % 2 == 1).map(measured => measured.lag)
   from_quarters(try twice_the_median(outward) + try twice_the_median(homeward))
 }
 
@@ -50,14 +50,14 @@ fn from_quarters(quarters: Int) -> Offset {
 }
 
 // Doubling keeps the mean of two middles exact.
-fn twice_the_median(lags: [Int]) -> Int? {
-  proved require every lag in lags { lag.abs() <= 2 * Int(u32.max_value()) }
-  claim (result is none) == lags.is_empty()
-  claim if result is some(twice) { lags.any(lag => 2 * lag.abs() >= twice.abs()) }
+fn twice_the_median(values: [Int]) -> Int? {
+  proved require every value in values { value.abs() <= 2 * Int(u32.max_value()) }
+  claim (result is none) == values.is_empty()
+  claim if result is some(twice) { values.any(value => 2 * value.abs() >= twice.abs()) }
 
-  if lags.is_empty() { return none }
+  if values.is_empty() { return none }
 
-  sorted = lags.sorted()
+  sorted = values.sorted()
   sorted[(sorted.size - 1) / 2] + sorted[sorted.size / 2]
 }
 

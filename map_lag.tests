@@ -1,7 +1,7 @@
 fn medians_give(outward: [Offset], homeward: [Offset]) -> Offset? {
   var lags = List<Measured>()
-  for at, cells in outward { lags.push(Measured { line: 2 * at + 2, cells }) }
-  for at, cells in homeward { lags.push(Measured { line: 2 * at + 1, cells }) }
+  for at, lag in outward { lags.push(Measured { line: 2 * at + 2, lag }) }
+  for at, lag in homeward { lags.push(Measured { line: 2 * at + 1, lag }) }
   mean_of_medians(lags.sorted_by(measured => measured.line))
 }
 
@@ -22,7 +22,7 @@ test medians_give {
 fn pairs_give(lags: [Offset?]) -> Offset? {
   median_of_pairs(List
     .filled_by(lags.size, at => at)
-    .filter_map(at => Measured { line: at + 1, cells: try lags[at] }))
+    .filter_map(at => Measured { line: at + 1, lag: try lags[at] }))
 }
 
 test pairs_give {

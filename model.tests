@@ -134,7 +134,7 @@ fn Model.map(self, first: Int, last: Int, is_flat: Bool, given_lag: Int?) -> Fie
     none
   }
 
-  lag = given_lag else twice.map(cells => (cells / 2.0).round())?.to_int()
+  lag = given_lag else twice.map(sum => (sum / 2.0).round())?.to_int()
   half = (lag else 0) / 2
   rows = fresh.passes.map(pass => MapRow {
     line: pass.line,

@@ -4,10 +4,10 @@ import ./lag { Measured, Offset }
 
 // Records the lag of a new row. Any row that it replaces had a part in its own line's lag and in
 // the next line's, so those are forgotten.
-pub fn record(edit lags: List<Measured>, line: Size, lag: Offset?) {
-  claim if lag is some(cells) { lags.last() == Measured { line, cells } }
-  claim if lag is some(cells) {
-    lags == apart_from(old lags, line) + [Measured { line, cells }]
+pub fn record(edit lags: List<Measured>, line: Size, new_lag: Offset?) {
+  claim if new_lag is some(lag) { lags.last() == Measured { line, lag } }
+  claim if new_lag is some(lag) {
+    lags == apart_from(old lags, line) + [Measured { line, lag }]
   } else {
     lags == apart_from(old lags, line)
   }
@@ -15,17 +15,17 @@ pub fn record(edit lags: List<Measured>, line: Size, lag: Offset?) {
   claim apart_from(lags, line) == apart_from(old lags, line)
 
   // After two lines in a row that each have a lag, no older one counts.
-  claim if lag is some(cells) and (old lags).last() is some(before) and before.line + 1 == line {
+  claim if new_lag is some(lag) and (old lags).last() is some(before) and before.line + 1 == line {
     latest(lags)
       == if line % 2 == 0 {
-        Lags { outward: cells, homeward: before.cells }
+        Lags { outward: lag, homeward: before.lag }
       } else {
-        Lags { outward: before.cells, homeward: cells }
+        Lags { outward: before.lag, homeward: lag }
       }
   }
 
   lags.retain(other => other.line != line and other.line - 1 != line)
-  if lag is some(cells) { lags.push(Measured { line, cells }) }
+  if new_lag is some(lag) { lags.push(Measured { line, lag }) }
 }
 
 spec fn apart_from(lags: [Measured], line: Int) -> [Measured] {
@@ -37,8 +37,8 @@ pub data Lags { outward: Offset? = none, homeward: Offset? = none }
 
 pub fn latest(lags: [Measured]) -> Lags {
   Lags {
-    outward: lags.last_where(lag => lag.line % 2 == 0)?.cells,
-    homeward: lags.last_where(lag => lag.line % 2 == 1)?.cells,
+    outward: lags.last_where(measured => measured.line % 2 == 0)?.lag,
+    homeward: lags.last_where(measured => measured.line % 2 == 1)?.lag,
   }
 }
 
@@ -47,11 +47,11 @@ pub fn latest(lags: [Measured]) -> Lags {
 // each row by just its own lag would bend that ditch until it was square to the lines. So with only
 // one direction known, nothing is moved.
 pub fn Lags.correction(self) -> Offset {
-  spec known = [@outward, @homeward].filter_map(cells => cells)
+  spec known = [@outward, @homeward].filter_map(lag => lag)
   claim result == if known.size < 2 { 0 } else { known.sum() / known.size }
 
   // A row is never moved further, or another way, than some measured lag asks for.
-  claim result == 0 or any cells in known { 0 < result <= cells or cells <= result < 0 }
+  claim result == 0 or any lag in known { 0 < result <= lag or lag <= result < 0 }
 
   if @outward is some(outward) and @homeward is some(homeward) {
     (outward + homeward) / 2
