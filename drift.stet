@@ -49,6 +49,17 @@ pub fn subtract(cells: [Reading?], level: Reading?) -> List<Int?> {
   cells.map(cell => Int(try cell) - Int(try level))
 }
 
+// Whether each cell is the ground's less `level`, and is blank just where the ground is.
+pub spec fn is_leveled(cells: [Int?], ground: [Reading?], level: Reading?) -> Bool {
+  cells.size == ground.size and every at in 0..ground.size {
+    if ground[at] is some(value) {
+      level is some(base) and cells[at] is some(cell) and cell == value - base
+    } else {
+      cells[at] is none
+    }
+  }
+}
+
 // Whether the values are no further from 0, or from each other, than two readings can be.
 pub spec fn is_in_range(cells: [Int?]) -> Bool {
   every cell in cells {

@@ -219,18 +219,6 @@ spec fn share_of(lag: Int, line: Int) -> Int {
   if line % 2 == 0 { -lag.sign() * (lag.abs() / 2) } else { lag.sign() * ((lag.abs() + 1) / 2) }
 }
 
-// Whether each cell has the value from `shift` cells away, if both places were walked.
-spec fn is_moved(row: [Int?], cells: [Int?], shift: Int) -> Bool {
-  row.size == cells.size and every at in 0..row.size {
-    row[at]
-      == if cells[at] is not none and 0 <= at - shift < cells.size {
-        cells[at - shift]
-      } else {
-        none
-      }
-  }
-}
-
 // Whether some line, even if `parity` is 0 and odd if it's 1, has a lag against the row before it.
 spec fn has_lag(first: Int, rows: [List<Int?>?], max_lag: u32, parity: Int) -> Bool {
   any at in 1..rows.size {
@@ -286,10 +274,7 @@ fn draw(
   for at, row in prepared {
     line = first + at
     if row is some(cells) {
-      rows.push(MapRow {
-        line,
-        cells: moves.shifted(cells, map_lag.share(chosen_lag else 0, line)),
-      })
+      rows.push(MapRow { line, cells: shifted(cells, map_lag.share(chosen_lag else 0, line)) })
     } else {
       rows.push(MapRow { line, cells: List<Int?>.filled(width, none) })
       owed.push(line)

@@ -6,15 +6,15 @@ must only panic explicitly
 
 part field_map, laws
 
-import ./drift
-import ./events { has_no_readings_after, mark_count, was_off_line_after }
+import ./drift { is_leveled }
+import ./events { has_no_readings_after, mark_count }
 import ./fill { blank_count, fill_row, is_filled_from }
-import ./lag { Measured, Offset, find_offset, measure }
+import ./lag { Measured, Offset, find_offset, has_both_directions, measure }
 import ./map_lag
-import ./moves
+import ./moves { is_moved, shifted }
 import ./pace
-import ./pass { Marks, Pass, is_ground_of, press_before }
-import ./recent_lags { Lags }
+import ./pass { Marks, Pass, is_blank_where_skipped, is_ground_of }
+import ./recent_lags { correction_from, is_recorded }
 import ./tilt
 
 pub type Reading = pace.Reading
@@ -206,12 +206,12 @@ export fn Survey.go_to_line(edit self, line: u32) {
 // Returns the current line's row, and moves on to the next line. If it fails, the pass is
 // forgotten, and the survey waits for the walker to choose a line, by `go_to_line`.
 export fn Survey.end_pass(edit self) -> Row fails Repeat {
+  // The numbers are those of the rules in NOTES.md.
   spec events = old @pass.events
   spec way = if old @line % 2 == 0 { Direction.outward } else { Direction.homeward }
   spec ground = (old @pass).lay_out(old @marks, way)
 
-  // During a wait, every pass is refused. Otherwise a bad pass is flagged, and any other gives the
-  // row for its line.
+  // Rule 4. During a wait, every pass is refused. Otherwise just a bad pass is flagged.
   claim if old @is_waiting {
     fails :no_line_chosen
   } else if mark_count(events) != @marks.size {
@@ -224,57 +224,56 @@ export fn Survey.end_pass(edit self) -> Row fails Repeat {
     succeeds
   }
 
-  // A pass that gives no row leaves no trace but the wait.
+  // Rule 4. A pass that gives no row leaves no trace but the wait.
   claim @is_waiting == fails
   claim if fails {
     identical(self, Survey { ..old self, pass: @pass, is_waiting: true })
   }
 
-  claim @pass.events.is_empty() and @pass.spans.is_empty() and not @pass.is_off_line
-  claim if succeeds { result.line == old @line and @line == old @line + 1 }
+  // Rule 1. Every row has the same number of cells.
   claim if succeeds { result.cells.size == @width() }
 
-  // Ground that was skipped stays blank, however the row is moved.
-  claim if succeeds {
-    every end in 1..@marks.size {
-      if was_off_line_after(events, press_before(@marks, way, end)) {
-        every at in Int(@marks[end - 1])..Int(@marks[end]) { result.cells[at] is none }
-      }
-    }
-  }
-
-  // Before it's corrected, the row is what was read between each two marks, spread over their
-  // cells.
+  // Rule 2. The ground is what was read between each two marks, spread over their cells.
   claim if succeeds { is_ground_of(ground, events, @marks, way) }
 
-  // Each cell is what was read `shift` cells away, less the baseline, if both places were walked.
+  // Rule 3. Ground that was skipped stays blank, however the row is moved.
+  claim if succeeds { is_blank_where_skipped(result.cells, events, @marks, way) }
+
+  // Rules 2 and 5. The good pass is the ground less its median, and the row is that pass, moved.
   claim if succeeds { result.baseline == drift.baseline(ground) }
   claim if succeeds {
-    every at in 0..@width() {
-      from = at - result.shift
-      if ground[at] is not none and 0 <= from < @width() and ground[from] is some(value) {
-        result.baseline is some(level) and result.cells[at] is some(cell) and cell == value - level
-      } else {
-        result.cells[at] is none
-      }
-    }
+    @good_passes.get(result.line) is some(good_pass)
+      and is_leveled(good_pass, ground, result.baseline)
+      and is_moved(result.cells, good_pass, result.shift)
   }
 
-  // The row is kept as it was before the move, and no other line's row changes.
+  // Rule 6. Lag is measured between unmoved rows, and replaces any that the line's old row gave.
   claim if succeeds {
-    @good_passes.get(result.line) is some(good_pass) and every at in 0..@width() {
-      if ground[at] is some(value) {
-        result.baseline is some(level) and good_pass[at] is some(cell) and cell == value - level
-      } else {
-        good_pass[at] is none
-      }
-    }
+    (old self).has_lag_of(@good_passes[result.line], way, result.lag)
   }
 
+  claim if succeeds { is_recorded(@lags, old @lags, old @line, result.lag) }
+
+  // Rule 6. Only a homeward row is moved, by just what the latest lags call for, and never too far.
+  claim if succeeds {
+    result.shift == if way is :outward { 0 } else { correction_from(@lags) }
+  }
+
+  claim if succeeds {
+    result.shift.abs() <= if way is :outward { 0 } else { @max_lag }
+  }
+
+  // Rule 7. No row is moved on the evidence of one direction alone.
+  claim if succeeds and result.shift != 0 { has_both_directions(@lags) }
+
+  // Rule 8. No other line's good pass changes.
   claim every other: Int {
     other == old @line or @good_passes.get(other) == (old @good_passes).get(other)
   }
 
+  // The next pass begins afresh, on the next line if this one gave a row. Nothing else changes.
+  claim @pass.events.is_empty() and @pass.spans.is_empty() and not @pass.is_off_line
+  claim if succeeds { result.line == old @line and @line == old @line + 1 }
   claim identical(self, Survey {
     ..old self,
     pass: @pass,
@@ -283,42 +282,6 @@ export fn Survey.end_pass(edit self) -> Row fails Repeat {
     lags: @lags,
     good_passes: @good_passes,
   })
-
-  // So lag is measured between two rows that were never moved.
-  claim if succeeds {
-    if (old @good_passes).get(result.line - 1) is some(previous)
-        and find_offset(previous, @good_passes[result.line], @max_lag) is some(offset) {
-      result.lag is some(lag) and lag == if way is :outward { offset } else { -offset }
-    } else {
-      result.lag is none
-    }
-  }
-
-  // It joins the other lags, apart from any that came from an earlier row for this line.
-  claim if succeeds {
-    others = (old @lags).filter(other => other.line != old @line and other.line - 1 != old @line)
-    if result.lag is some(lag) {
-      @lags == others + [Measured { line: old @line, lag }]
-    } else {
-      @lags == others
-    }
-  }
-
-  // Only a homeward row is moved, by just what the latest lags call for, and never too far.
-  claim if succeeds {
-    outward = @lags.last_where(measured => measured.line % 2 == 0)?.lag
-    homeward = @lags.last_where(measured => measured.line % 2 == 1)?.lag
-    result.shift == if way is :outward { 0 } else { Lags { outward, homeward }.correction() }
-  }
-
-  claim if succeeds {
-    result.shift.abs() <= if way is :outward { 0 } else { @max_lag }
-  }
-
-  // No row is moved on the evidence of one direction alone.
-  claim if succeeds and result.shift != 0 {
-    @lags.any(measured => measured.line % 2 == 0) and @lags.any(measured => measured.line % 2 == 1)
-  }
 
   walked = replace(edit @pass, Pass.new())
   if @reason_to_repeat(walked) is some(reason) {
@@ -334,7 +297,7 @@ export fn Survey.end_pass(edit self) -> Row fails Repeat {
 
   // Outward rows are never moved, so a wrong estimate can't be passed on from row to row.
   shift = if @direction() is :outward { 0 } else { recent_lags.latest(@lags).correction() }
-  row = Row { line: @line, cells: moves.shifted(good_pass, shift), baseline, lag, shift }
+  row = Row { line: @line, cells: shifted(good_pass, shift), baseline, lag, shift }
   @good_passes[@line] = good_pass
   @line += 1
   row
@@ -352,4 +315,16 @@ fn Survey.measure_lag(self, good_pass: [Int?]) -> Offset? {
   proved require good_pass.size == @width()
 
   measure(try @good_passes.get(@line - 1), good_pass, @line, @max_lag)
+}
+
+// Whether `lag` is what the search finds between the line before and this pass of the current line.
+spec fn Survey.has_lag_of(self, good_pass: [Int?], way: Direction, lag: Int?) -> Bool {
+  require good_pass.size == @width()
+
+  if @good_passes.get(@line - 1) is some(previous)
+      and find_offset(previous, good_pass, @max_lag) is some(offset) {
+    lag is some(late) and late == if way is :outward { offset } else { -offset }
+  } else {
+    lag is none
+  }
 }

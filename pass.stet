@@ -154,6 +154,20 @@ pub spec fn is_ground_of(
   }
 }
 
+// Whether every span that the walker was off the line in is blank.
+pub spec fn is_blank_where_skipped(
+  cells: [Int?],
+  events: [Event],
+  marks: Marks,
+  direction: Direction,
+) -> Bool {
+  cells.size == marks[marks.size - 1] and every end in 1..marks.size {
+    if was_off_line_after(events, press_before(marks, direction, end)) {
+      every at in Int(marks[end - 1])..Int(marks[end]) { cells[at] is none }
+    }
+  }
+}
+
 // `cell` counts from the end of the span that the walker reached first.
 fn Span.cell(self, cell_count: u32, cell: Int) -> Reading? {
   require self is not :walked([]), 0 <= cell < cell_count

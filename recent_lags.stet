@@ -5,13 +5,7 @@ import ./lag { Measured, Offset }
 // Records the lag of a new row. Any row that it replaces had a part in its own line's lag and in
 // the next line's, so those are forgotten.
 pub fn record(edit lags: List<Measured>, line: Size, new_lag: Offset?) {
-  claim if new_lag is some(lag) { lags.last() == Measured { line, lag } }
-  claim if new_lag is some(lag) {
-    lags == apart_from(old lags, line) + [Measured { line, lag }]
-  } else {
-    lags == apart_from(old lags, line)
-  }
-
+  claim is_recorded(lags, old lags, line, new_lag)
   claim apart_from(lags, line) == apart_from(old lags, line)
 
   // After two lines in a row that each have a lag, no older one counts.
@@ -26,6 +20,20 @@ pub fn record(edit lags: List<Measured>, line: Size, new_lag: Offset?) {
 
   lags.retain(other => other.line != line and other.line - 1 != line)
   if new_lag is some(lag) { lags.push(Measured { line, lag }) }
+}
+
+// Whether `lags` has the earlier ones that the line had no part in, and then its new lag, if any.
+pub spec fn is_recorded(
+  lags: [Measured],
+  earlier: [Measured],
+  line: Size,
+  new_lag: Offset?,
+) -> Bool {
+  if new_lag is some(lag) {
+    lags == apart_from(earlier, line) + [Measured { line, lag }]
+  } else {
+    lags == apart_from(earlier, line)
+  }
 }
 
 spec fn apart_from(lags: [Measured], line: Int) -> [Measured] {
@@ -58,4 +66,11 @@ pub fn Lags.correction(self) -> Offset {
   } else {
     0
   }
+}
+
+// What the last lag in each direction calls for. This doesn't use `latest`, so that it checks it.
+pub spec fn correction_from(lags: [Measured]) -> Int {
+  outward = lags.last_where(measured => measured.line % 2 == 0)?.lag
+  homeward = lags.last_where(measured => measured.line % 2 == 1)?.lag
+  Lags { outward, homeward }.correction()
 }
