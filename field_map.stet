@@ -43,32 +43,16 @@ export fn Survey.map(
   is_flat: Bool = false,
   given_lag: Int? = none,
 ) -> FieldMap fails NoMap {
-  claim if first > last {
-    fails :lines_backward
-  } else if last - first >= 10_000 {
-    fails :too_many_lines
-  } else if given_lag is some(lag) and lag.abs() > @max_lag {
-    fails :lag_too_large
-  } else {
-    succeeds
-  }
+  claim if @refusal_of(first, last, given_lag) is some(reason) { fails reason } else { succeeds }
 
-  // Each line has one row, in order, and they're all of one size.
+  // Rule 1. Each line has one row, in order, and they're all of one size.
   claim if succeeds {
     result.rows.size == last - first + 1
       and every at, row in result.rows { row.line == first + at and row.cells.size == @width() }
   }
 
-  // A line is owed just if it has no good pass.
-  claim if succeeds {
-    every line: Int {
-      result.owed.has(line) == (first <= line <= last and not @good_passes.has(line))
-    }
-  }
-
-  claim if succeeds { is_rising(result.owed) }
-
-  // A row is its line's latest good pass, flattened if that was asked for, and moved by its share.
+  // Rules 2 and 5. A row is its line's latest good pass, flattened if asked, and moved by its
+  // share.
   claim if succeeds {
     every row in result.rows {
       if @good_passes.get(row.line) is some(good_pass) {
@@ -82,18 +66,13 @@ export fn Survey.map(
     }
   }
 
-  // Ground that was skipped, or never walked, stays blank.
-  claim if succeeds {
-    every row in result.rows {
-      every at, cell in row.cells {
-        if cell is not none {
-          @good_passes.get(row.line) is some(good_pass) and good_pass[at] is not none
-        }
-      }
-    }
-  }
+  // Rule 3. Ground that was skipped, or never walked, stays blank.
+  claim if succeeds { @has_walked_all_of(result) }
 
-  // A lag that's given is used as it is. Otherwise there's one just if both counts are above 0.
+  // Rule 6. No row is moved too far.
+  claim if succeeds and result.lag is some(lag) { lag.abs() <= @max_lag }
+
+  // Rule 7. A given lag is used as it is. Otherwise there's one just if both counts are above 0.
   claim if succeeds {
     if given_lag is not none {
       result.lag == given_lag and result.outward_lag_count == 0 and result.homeward_lag_count == 0
@@ -102,14 +81,19 @@ export fn Survey.map(
     }
   }
 
-  // So no row is moved on the evidence of one direction alone.
+  // Rule 7. So no row is moved on the evidence of one direction alone.
   claim if succeeds and given_lag is none and result.lag is not none {
-    prepared_rows = range_list(Int(first), last + 1).map(line => @prepared_row(line, is_flat))
-    has_lag(first, prepared_rows, @max_lag, 0) and has_lag(first, prepared_rows, @max_lag, 1)
+    rows = range_list(Int(first), last + 1).map(line => @prepared_row(line, is_flat))
+    has_lag(first, rows, @max_lag, 0) and has_lag(first, rows, @max_lag, 1)
   }
 
-  // No row is moved too far.
-  claim if succeeds and result.lag is some(lag) { lag.abs() <= @max_lag }
+  // A line is owed just if it has no good pass.
+  claim if succeeds { is_rising(result.owed) }
+  claim if succeeds {
+    every line: Int {
+      result.owed.has(line) == (first <= line <= last and not @good_passes.has(line))
+    }
+  }
 
   // Nothing is filled unless that's asked for.
   claim if succeeds { result.filled_count == 0 }
@@ -136,18 +120,12 @@ export fn Survey.filled_map(
 ) -> FieldMap fails NoMap {
   spec unfilled = map_for(self, first, last, is_flat, given_lag)
 
-  // It's refused just when `map` is, and for the same reason.
-  claim if first > last {
-    fails :lines_backward
-  } else if last - first >= 10_000 {
-    fails :too_many_lines
-  } else if given_lag is some(lag) and lag.abs() > @max_lag {
-    fails :lag_too_large
-  } else {
-    succeeds
-  }
+  claim if @refusal_of(first, last, given_lag) is some(reason) { fails reason } else { succeeds }
 
-  // Only the cells and their count differ from `map`'s.
+  // Rule 3. Ground that was skipped, or never walked, stays blank.
+  claim if succeeds { @has_walked_all_of(result) }
+
+  // Rules 1 and 10. Only the cells and their count differ from `map`'s.
   claim if succeeds {
     unfilled is some(plain)
       and result == FieldMap { ..plain, rows: result.rows, filled_count: result.filled_count }
@@ -155,6 +133,11 @@ export fn Survey.filled_map(
       and every at, row in result.rows {
         row.line == plain.rows[at].line and row.cells.size == @width()
       }
+  }
+
+  // Rule 10. No value is changed, made up, or brought from another row or from over 3 cells away.
+  claim if succeeds and unfilled is some(plain) {
+    every at, row in result.rows { adds_only_near_copies(row.cells, plain.rows[at].cells) }
   }
 
   // Each walked row is filled from what it had, and the count is of the blanks that went.
@@ -172,32 +155,6 @@ export fn Survey.filled_map(
         - result.rows.sum(row => blank_count(row.cells))
   }
 
-  // No value is changed, made up, or brought from another row or from over 3 cells away.
-  claim if succeeds and unfilled is some(plain) {
-    every index, row in result.rows {
-      before = plain.rows[index].cells
-      every at, cell in row.cells {
-        if before[at] is not none {
-          cell == before[at]
-        } else {
-          cell is none
-            or any from in at - 3..=at + 3 { 0 <= from < before.size and before[from] == cell }
-        }
-      }
-    }
-  }
-
-  // Ground that was skipped, or never walked, stays blank.
-  claim if succeeds {
-    every row in result.rows {
-      every at, cell in row.cells {
-        if cell is not none {
-          @good_passes.get(row.line) is some(good_pass) and good_pass[at] is not none
-        }
-      }
-    }
-  }
-
   var map = @map(first, last, is_flat, given_lag)
   for at, edit row in map.rows {
     invariant 0 <= map.filled_count <= at * Int(u32.max_value())
@@ -208,6 +165,35 @@ export fn Survey.filled_map(
   }
 
   map
+}
+
+// Lets a claim speak of the unfilled map. Returns none if the request is refused.
+fn map_for(survey: Survey, first: u32, last: u32, is_flat: Bool, given_lag: Int?) -> FieldMap? {
+  survey.map(first, last, is_flat, given_lag) catch _ { none }
+}
+
+// The first reason that applies for refusing a map, filled or not.
+spec fn Survey.refusal_of(self, first: u32, last: u32, given_lag: Int?) -> NoMap? {
+  if first > last {
+    :lines_backward
+  } else if last - first >= 10_000 {
+    :too_many_lines
+  } else if given_lag is some(lag) and lag.abs() > @max_lag {
+    :lag_too_large
+  } else {
+    none
+  }
+}
+
+// Whether the map only has values where its lines' latest good passes do.
+spec fn Survey.has_walked_all_of(self, map: FieldMap) -> Bool {
+  every row in map.rows {
+    every at, cell in row.cells {
+      if cell is not none {
+        @good_passes.get(row.line) is some(good_pass) and good_pass.get(at) is some(some(_))
+      }
+    }
+  }
 }
 
 spec fn is_rising(lines: [Int]) -> Bool {

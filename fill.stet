@@ -44,6 +44,17 @@ pub spec fn is_filled_from(filled: [Int?], cells: [Int?], good_pass: [Int?]) -> 
   }
 }
 
+// Whether each cell that had a value keeps it, and any new one is a copy from at most 3 cells away.
+pub spec fn adds_only_near_copies(filled: [Int?], cells: [Int?]) -> Bool {
+  filled.size == cells.size and every at, cell in filled {
+    if cells[at] is not none {
+      cell == cells[at]
+    } else {
+      cell is none or any from in at - 3..=at + 3 { 0 <= from < cells.size and cells[from] == cell }
+    }
+  }
+}
+
 spec fn value_at(cells: [Int?], at: Int) -> Int? {
   if 0 <= at < cells.size { cells[at] } else { none }
 }

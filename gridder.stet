@@ -1,4 +1,5 @@
-// Turns the magnetometer readings from a back-and-forth walk into the rows of a map.
+// Turns the magnetometer readings from a back-and-forth walk into the rows of a map. A claim's
+// comment gives the number of the rule in NOTES.md that it keeps.
 
 pub module
 
@@ -8,7 +9,7 @@ part field_map, laws
 
 import ./drift { is_leveled }
 import ./events { has_no_readings_after, mark_count }
-import ./fill { blank_count, fill_row, is_filled_from }
+import ./fill { adds_only_near_copies, blank_count, fill_row, is_filled_from }
 import ./lag { Measured, Offset, find_offset, has_both_directions, measure }
 import ./map_lag
 import ./moves { is_moved, shifted }
@@ -206,7 +207,6 @@ export fn Survey.go_to_line(edit self, line: u32) {
 // Returns the current line's row, and moves on to the next line. If it fails, the pass is
 // forgotten, and the survey waits for the walker to choose a line, by `go_to_line`.
 export fn Survey.end_pass(edit self) -> Row fails Repeat {
-  // The numbers are those of the rules in NOTES.md.
   spec events = old @pass.events
   spec way = if old @line % 2 == 0 { Direction.outward } else { Direction.homeward }
   spec ground = (old @pass).lay_out(old @marks, way)

@@ -13,7 +13,7 @@ fn row_for(edit survey: Survey, pass: Pass) -> Row? {
   survey.end_pass() catch _ { none }
 }
 
-// An outward row depends on its own pass alone, whatever went wrong before it.
+// Rule 6. An outward row depends on its own pass alone, whatever went wrong before it.
 fn outward_row_ignores_the_past(take a: Survey, take b: Survey, pass: Pass) -> Bool {
   require a.marks == b.marks, a.line % 2 == 0, b.line % 2 == 0, a.is_waiting == b.is_waiting
   claim result
@@ -21,8 +21,8 @@ fn outward_row_ignores_the_past(take a: Survey, take b: Survey, pass: Pass) -> B
   row_for(edit a, pass)?.cells == row_for(edit b, pass)?.cells
 }
 
-// After a flag, no pass gives a row until the walker chooses a line, however many they walk. The
-// survey is then just as if none of them had been walked, and so is every later row.
+// Rule 4. After a flag, no pass gives a row until the walker chooses a line, however many they
+// walk. The survey is then just as if none of them had been walked, and so is every later row.
 fn flag_stops_rows_and_leaves_no_trace(
   take survey: Survey,
   flagged: Pass,
@@ -46,7 +46,7 @@ fn flag_stops_rows_and_leaves_no_trace(
   proof_only(identical(survey, untouched))
 }
 
-// A pass that's walked again straight away might as well never have been walked.
+// Rule 6. A pass that's walked again straight away might as well never have been walked.
 fn replaced_pass_leaves_no_trace(take survey: Survey, line: u32, bad: Pass, good: Pass) -> Bool {
   claim result
 
@@ -62,9 +62,9 @@ fn replaced_pass_leaves_no_trace(take survey: Survey, line: u32, bad: Pass, good
   row == redone_row and survey.lags == redone.lags and survey.good_passes == redone.good_passes
 }
 
-// Errors don't add up. Where lag can be measured, a row depends on its own pass and the two before
-// it, and on no earlier row, lag or shift. The two surveys also agree on all that the next row
-// uses.
+// Rule 6. Errors don't add up. Where lag can be measured, a row depends on its own pass and the two
+// before it, and on no earlier row, lag or shift. The two surveys also agree on all that the next
+// row uses.
 fn row_ignores_all_but_three_passes(
   take a: Survey,
   take b: Survey,
@@ -92,8 +92,9 @@ fn row_ignores_all_but_three_passes(
     and a.good_passes.get(a.line - 1) == b.good_passes.get(b.line - 1)
 }
 
-// The instrument's level doesn't show. If it's higher by `rise` throughout a pass, only that row's
-// baseline changes. The surveys are left identical, so the same goes for each later pass.
+// Rule 5. The instrument's level doesn't show. If it's higher by `rise` throughout a pass, only
+// that row's baseline changes. The surveys are left identical, so the same goes for each later
+// pass.
 fn level_changes_only_the_baseline(
   take survey: Survey,
   pass: Pass,
@@ -139,13 +140,8 @@ spec fn agree_on(a: Survey, b: Survey, first: Int, last: Int) -> Bool {
     and every line in first..=last { a.good_passes.get(line) == b.good_passes.get(line) }
 }
 
-// Returns none if the request is refused.
-fn map_for(survey: Survey, first: u32, last: u32, is_flat: Bool, given_lag: Int?) -> FieldMap? {
-  survey.map(first, last, is_flat, given_lag) catch _ { none }
-}
-
-// A map doesn't depend on any other line, on the lags that were found on the way, or on the pass or
-// the wait in progress.
+// Rule 8. A map doesn't depend on any other line, on the lags that were found on the way, or on the
+// pass or the wait in progress.
 fn map_ignores_all_but_its_own_lines(
   a: Survey,
   b: Survey,
@@ -170,7 +166,7 @@ fn filled_map_for(
   survey.filled_map(first, last, is_flat, given_lag) catch _ { none }
 }
 
-// Nor does a filled map, since the maps agree before they're filled.
+// Rule 8. Nor does a filled map, since the maps agree before they're filled.
 fn filled_map_ignores_all_but_its_own_lines(
   a: Survey,
   b: Survey,
@@ -198,9 +194,9 @@ fn filled_map_ignores_all_but_its_own_lines(
   a_map == b_map
 }
 
-// What's kept of a good pass doesn't depend on what was walked before it, on its line or any other.
-// Nor does a later pass of another line change it, as `end_pass` claims. So two walks with the same
-// latest good passes agree on those lines, whatever their order.
+// Rule 8. What's kept of a good pass doesn't depend on what was walked before it, on its line or
+// any other. Nor does a later pass of another line change it, as `end_pass` claims. So two walks
+// with the same latest good passes agree on those lines, whatever their order.
 fn good_pass_ignores_the_past(take a: Survey, take b: Survey, pass: Pass) -> Bool {
   require a.marks == b.marks, a.line == b.line, not a.is_waiting, not b.is_waiting
   claim result
