@@ -6,6 +6,7 @@
 #include <inttypes.h>
 #include <limits.h>
 #include <signal.h>
+#include <stdarg.h>
 #include <stdio.h>
 #include <stdlib.h>
 #include <string.h>
@@ -13,6 +14,30 @@
 #include <unistd.h>
 
 #include "gridder.h"
+
+typedef struct {
+  gridder_Survey *survey;
+  const char *map_path;  // It's NULL if no file was named.
+  long long input_line;  // The one that's being handled, counting from 1.
+  bool had_trouble;
+} Logger;
+
+// Tells the walker that something was lost or refused. The survey goes on, but the exit code will be 1.
+__attribute__((format(printf, 2, 3)))
+static void report_trouble(Logger *logger, const char *format, ...) {
+  va_list arguments;
+  va_start(arguments, format);
+  vfprintf(stderr, format, arguments);
+  va_end(arguments);
+  logger->had_trouble = true;
+}
+
+// Steps past the prefix, if the text begins with it.
+static bool skip(const char **text, const char *prefix) {
+  if (strncmp(*text, prefix, strlen(prefix)) != 0) return false;
+  *text += strlen(prefix);
+  return true;
+}
 
 // Steps past the number that the text begins with.
 static bool read_number(const char **text, long long low, long long high, long long *number) {
@@ -31,6 +56,11 @@ static bool parse_number(const char *text, long long low, long long high, long l
   // An instrument may pad its readings.
   text += strspn(text, " \t");
   return read_number(&text, low, high, number) && *text == '\0';
+}
+
+// Reads `line N`.
+static bool parse_line_choice(const char *text, long long *line) {
+  return skip(&text, "line ") && parse_number(text, 0, UINT32_MAX, line);
 }
 
 static void announce_line(const gridder_Survey *survey) {
@@ -71,13 +101,14 @@ static void describe_row(const gridder_Row *row) {
   fprintf(stderr, ".\n");
 }
 
-static void ask_for_repeat(gridder_Repeat why) {
+// A flag is part of an ordinary survey. It's only trouble if the walker misses it and walks on.
+static void ask_for_repeat(Logger *logger, gridder_Repeat why) {
   if (why.kind == gridder_Repeat_wrong_mark_count) {
     fprintf(stderr, "REPEAT: wrong number of marks (%" PRId64 ").\n", why.wrong_mark_count);
   } else if (why.kind == gridder_Repeat_no_readings_after_mark) {
     fprintf(stderr, "REPEAT: no readings after mark %" PRId64 ".\n", why.no_readings_after_mark);
   } else {
-    fprintf(stderr, "REPEAT: no line was chosen.\n");
+    report_trouble(logger, "REPEAT: no line was chosen.\n");
   }
 }
 
@@ -90,17 +121,16 @@ static void press_mark(gridder_Survey *survey) {
   }
 }
 
-static void end_pass(gridder_Survey *survey, bool *is_complete) {
-  gridder_RowOrRepeat outcome = gridder_Survey_end_pass(survey);
+static void end_pass(Logger *logger) {
+  gridder_RowOrRepeat outcome = gridder_Survey_end_pass(logger->survey);
   if (outcome.kind == gridder_RowOrRepeat_ok) {
     write_row(&outcome.ok);
     describe_row(&outcome.ok);
     gridder_drop_Row(&outcome.ok);
   } else {
-    ask_for_repeat(outcome.failed);
-    if (outcome.failed.kind == gridder_Repeat_no_line_chosen) *is_complete = false;
+    ask_for_repeat(logger, outcome.failed);
   }
-  announce_line(survey);
+  announce_line(logger->survey);
 }
 
 typedef struct {
@@ -109,13 +139,6 @@ typedef struct {
   gridder_IntOrNone lag;
   bool is_filled;
 } MapRequest;
-
-// Steps past the prefix, if the text begins with it.
-static bool skip(const char **text, const char *prefix) {
-  if (strncmp(*text, prefix, strlen(prefix)) != 0) return false;
-  *text += strlen(prefix);
-  return true;
-}
 
 // Reads `map FIRST LAST`, and then any of ` flat`, ` lag N` and ` fill`, in that order.
 static bool parse_map_request(const char *text, MapRequest *request) {
@@ -220,32 +243,48 @@ static void list_owed_lines(const gridder_IntList *owed) {
   if (owed->size > 0) fprintf(stderr, ".\n");
 }
 
-// Returns the reason if the request is refused, or else NULL.
-static const char *make_map(const gridder_Survey *survey, const char *path, MapRequest request) {
-  if (path == NULL) return "no file was named";
-
-  gridder_FieldMapOrNoMap map =
-      request.is_filled
-          ? gridder_Survey_filled_map(survey, request.first, request.last, request.is_flat, request.lag)
-          : gridder_Survey_map(survey, request.first, request.last, request.is_flat, request.lag);
-  if (map.kind == gridder_FieldMapOrNoMap_failed) {
-    if (map.failed == gridder_NoMap_lines_backward) return "the lines are backward";
-    if (map.failed == gridder_NoMap_too_many_lines) return "too many lines";
-    return "the lag is too large";
+static gridder_FieldMapOrNoMap draw_map(const gridder_Survey *survey, MapRequest request) {
+  if (request.is_filled) {
+    return gridder_Survey_filled_map(survey, request.first, request.last, request.is_flat, request.lag);
   }
-
-  bool is_saved = save_map(path, &map.ok);
-  if (is_saved) {
-    describe_map(request, &map.ok);
-    list_owed_lines(&map.ok.owed);
-  }
-  gridder_drop_FieldMap(&map.ok);
-  return is_saved ? NULL : "the file can't be written";
+  return gridder_Survey_map(survey, request.first, request.last, request.is_flat, request.lag);
 }
 
-// Returns false if the text is garbled. Clears is_complete if it ends a pass for which no line was
-// chosen, or asks for a map that's refused.
-static bool push(gridder_Survey *survey, const char *map_path, const char *text, bool *is_complete) {
+static const char *no_map_text(gridder_NoMap why) {
+  if (why == gridder_NoMap_lines_backward) return "the lines are backward";
+  if (why == gridder_NoMap_too_many_lines) return "too many lines";
+  return "the lag is too large";
+}
+
+static void make_map(Logger *logger, MapRequest request) {
+  if (logger->map_path == NULL) {
+    report_trouble(logger, "No map: no file was named.\n");
+    return;
+  }
+
+  gridder_FieldMapOrNoMap map = draw_map(logger->survey, request);
+  if (map.kind == gridder_FieldMapOrNoMap_failed) {
+    report_trouble(logger, "No map: %s.\n", no_map_text(map.failed));
+    return;
+  }
+
+  if (save_map(logger->map_path, &map.ok)) {
+    describe_map(request, &map.ok);
+    list_owed_lines(&map.ok.owed);
+  } else {
+    report_trouble(logger, "No map: the file can't be written.\n");
+  }
+  gridder_drop_FieldMap(&map.ok);
+}
+
+// Noise on the cable doesn't stop the survey.
+static void ignore_garbled(Logger *logger) {
+  report_trouble(logger, "Ignored input line %lld, which is garbled.\n", logger->input_line);
+}
+
+// Acts on one line of input.
+static void push(Logger *logger, const char *text) {
+  gridder_Survey *survey = logger->survey;
   long long number;
   MapRequest request;
   if (parse_number(text, INT32_MIN, INT32_MAX, &number)) {
@@ -257,50 +296,40 @@ static bool push(gridder_Survey *survey, const char *map_path, const char *text,
   } else if (strcmp(text, "rejoin") == 0) {
     gridder_Survey_rejoin_line(survey);
   } else if (strcmp(text, "end") == 0) {
-    end_pass(survey, is_complete);
-  } else if (strncmp(text, "line ", 5) == 0 && parse_number(text + 5, 0, UINT32_MAX, &number)) {
+    end_pass(logger);
+  } else if (parse_line_choice(text, &number)) {
     gridder_Survey_go_to_line(survey, (uint32_t)number);
     announce_line(survey);
   } else if (parse_map_request(text, &request)) {
-    const char *refusal = make_map(survey, map_path, request);
-    if (refusal != NULL) {
-      fprintf(stderr, "No map: %s.\n", refusal);
-      *is_complete = false;
-    }
+    make_map(logger, request);
   } else {
-    return false;
+    ignore_garbled(logger);
   }
-  return true;
 }
 
-// Returns false if anything was lost. Noise on the cable doesn't stop the survey.
-static bool log_survey(gridder_Survey *survey, const char *map_path) {
-  bool is_complete = true;
+static void log_survey(Logger *logger) {
   char *text = NULL;
   size_t capacity = 0;
   ssize_t size;
 
-  announce_line(survey);
-  for (long long number = 1; (size = getline(&text, &capacity, stdin)) >= 0; number++) {
+  announce_line(logger->survey);
+  while ((size = getline(&text, &capacity, stdin)) >= 0) {
+    logger->input_line++;
     while (size > 0 && (text[size - 1] == '\n' || text[size - 1] == '\r')) text[--size] = '\0';
 
     // A zero byte from the cable would otherwise end the text early, and make 1234 read as 12.
-    bool has_zero_byte = strlen(text) != (size_t)size;
-    if (size == 0 || (!has_zero_byte && push(survey, map_path, text, &is_complete))) continue;
-    fprintf(stderr, "Ignored input line %lld, which is garbled.\n", number);
-    is_complete = false;
+    if (strlen(text) != (size_t)size) {
+      ignore_garbled(logger);
+    } else if (size > 0) {
+      push(logger, text);
+    }
   }
-  if (ferror(stdin)) {
-    perror("Can't read the input");
-    is_complete = false;
-  }
+  if (ferror(stdin)) report_trouble(logger, "Can't read the input: %s\n", strerror(errno));
   free(text);
 
-  if (gridder_Survey_marks_pressed(survey) > 0) {
-    fprintf(stderr, "The last pass was never ended, so it has no row.\n");
-    is_complete = false;
+  if (gridder_Survey_marks_pressed(logger->survey) > 0) {
+    report_trouble(logger, "The last pass was never ended, so it has no row.\n");
   }
-  return is_complete;
 }
 
 static _Noreturn void exit_with_usage(void) {
@@ -332,7 +361,8 @@ int main(int argc, char **argv) {
   gridder_SurveyOrBadMarks made = gridder_Survey_new((gridder_U32Slice){marks, mark_count}, max_lag);
   if (made.kind == gridder_SurveyOrBadMarks_failed) exit_with_usage();
 
-  bool is_complete = log_survey(&made.ok, map_path);
+  Logger logger = {.survey = &made.ok, .map_path = map_path};
+  log_survey(&logger);
   gridder_drop_Survey(&made.ok);
-  return is_complete ? 0 : 1;
+  return logger.had_trouble ? 1 : 0;
 }

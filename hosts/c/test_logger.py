@@ -1,5 +1,6 @@
 """Checks the rows and the messages that the built logger gives as each pass ends."""
 
+import errno
 import os
 import re
 import select
@@ -61,6 +62,12 @@ class LoggerTest(unittest.TestCase):
         self.assertEqual(done.stdout, "7,0,3\n")
         self.assertIn("Walk line 7 homeward.", done.stderr)
 
+    def test_a_chosen_line_may_be_padded_as_a_reading_may(self):
+        self.assertIn("Walk line 7 homeward.", run("0 0 2", "line__+7").stderr)
+        for choice in ["line", "line_", "line7", "line_7_", "line_-1", "line_4294967296", "line_map_0_0"]:
+            with self.subTest(choice):
+                self.assertIn("Ignored input line 1,", run("0 0 2", choice).stderr)
+
     def test_a_row_arrives_while_the_port_is_still_open(self):
         pipes = dict(stdin=subprocess.PIPE, stdout=subprocess.PIPE, stderr=subprocess.DEVNULL)
         with subprocess.Popen([LOGGER, "0", "0", "2"], text=True, **pipes) as logger:
@@ -107,6 +114,12 @@ class LoggerTest(unittest.TestCase):
         done = run("0 0 2", "mark 0 3 mark")
         self.assertEqual((done.stdout, done.returncode), ("", 1))
         self.assertIn("never ended", done.stderr)
+
+    def test_input_that_cannot_be_read_is_reported(self):
+        with open(os.devnull, "w") as write_only:
+            done = run_on_text("0 0 2", None, stdin=write_only)
+        self.assertEqual(done.returncode, 1)
+        self.assertEqual(done.stderr.splitlines()[1:], [f"Can't read the input: {os.strerror(errno.EBADF)}"])
 
     @unittest.skipUnless(os.path.exists("/dev/full"), "needs a device that is always full")
     def test_a_row_that_cannot_be_saved_stops_the_logger(self):
