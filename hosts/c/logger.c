@@ -155,6 +155,27 @@ static bool parse_map_request(const char *text, MapRequest *request) {
   return *text == '\0';
 }
 
+// Whether this is the logger's standard input, output or error, by whatever name.
+static bool is_own_stream(const struct stat *file) {
+  for (int descriptor = STDIN_FILENO; descriptor <= STDERR_FILENO; descriptor++) {
+    struct stat stream;
+    if (fstat(descriptor, &stream) != 0) continue;
+    if (stream.st_dev == file->st_dev && stream.st_ino == file->st_ino) return true;
+  }
+  return false;
+}
+
+// Renaming would replace a link, a device or a read-only file as readily as an earlier map.
+static bool may_replace(const char *path) {
+  struct stat file;
+  if (stat(path, &file) == 0) {
+    return S_ISREG(file.st_mode) && !is_own_stream(&file) && access(path, W_OK) == 0;
+  }
+
+  bool is_link_to_no_file = lstat(path, &file) == 0;
+  return !is_link_to_no_file;
+}
+
 // Returns true once the whole map is on the disk. It closes the descriptor either way.
 static bool write_map(int descriptor, mode_t mode, const gridder_FieldMap *map) {
   FILE *file = fdopen(descriptor, "w");
@@ -177,34 +198,8 @@ static bool write_map(int descriptor, mode_t mode, const gridder_FieldMap *map) 
   return is_written;
 }
 
-// Whether this is the logger's standard input, output or error, by whatever name.
-static bool is_own_stream(const struct stat *file) {
-  for (int descriptor = STDIN_FILENO; descriptor <= STDERR_FILENO; descriptor++) {
-    struct stat stream;
-    if (fstat(descriptor, &stream) != 0) continue;
-    if (stream.st_dev == file->st_dev && stream.st_ino == file->st_ino) return true;
-  }
-  return false;
-}
-
 // Writes a draft beside the file and renames it, so that a failure leaves any earlier map whole.
-static bool save_map(const char *path, const gridder_FieldMap *map) {
-  mode_t mask = umask(0);
-  umask(mask);
-  mode_t mode = 0666 & ~mask;
-
-  // Renaming would replace a link, a device or a read-only file as readily as anything else.
-  char target[PATH_MAX];
-  struct stat earlier;
-  if (stat(path, &earlier) == 0) {
-    if (!S_ISREG(earlier.st_mode) || is_own_stream(&earlier)) return false;
-    if (access(path, W_OK) != 0 || !realpath(path, target)) return false;
-    path = target;
-    mode = earlier.st_mode & 0777;
-  } else if (lstat(path, &earlier) == 0) {
-    return false;  // It's a link that leads to no file.
-  }
-
+static bool replace_file(const char *path, mode_t mode, const gridder_FieldMap *map) {
   char draft[PATH_MAX];
   const char *slash = strrchr(path, '/');
   int folder_size = slash == NULL ? 0 : (int)(slash - path) + 1;
@@ -215,6 +210,21 @@ static bool save_map(const char *path, const gridder_FieldMap *map) {
   if (write_map(descriptor, mode, map) && rename(draft, path) == 0) return true;
   unlink(draft);
   return false;
+}
+
+static mode_t new_file_mode(void) {
+  mode_t mask = umask(0);
+  umask(mask);
+  return 0666 & ~mask;
+}
+
+// An earlier map keeps its permissions, and any symbolic link to it is followed.
+static bool save_map(const char *path, const gridder_FieldMap *map) {
+  struct stat earlier;
+  if (stat(path, &earlier) != 0) return replace_file(path, new_file_mode(), map);
+
+  char target[PATH_MAX];
+  return realpath(path, target) != NULL && replace_file(target, earlier.st_mode & 0777, map);
 }
 
 static void describe_map(MapRequest request, const gridder_FieldMap *map) {
@@ -268,7 +278,7 @@ static void make_map(Logger *logger, MapRequest request) {
     return;
   }
 
-  if (save_map(logger->map_path, &map.ok)) {
+  if (may_replace(logger->map_path) && save_map(logger->map_path, &map.ok)) {
     describe_map(request, &map.ok);
     list_owed_lines(&map.ok.owed);
   } else {
