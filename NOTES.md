@@ -25,17 +25,19 @@ A row is one that's given as its pass ends, or one of a finished map.
 12. Saving a map never destroys a symbolic link, or the logger's own input or output.
 
 ## Other rules
+### A pass
 - Readings before a pass's first mark and after its last are ignored.
-- During a wait, "no line was chosen" comes before any other reason, and the current line and
-  direction are those of the flagged pass.
-- A detour blanks every span between marks that it touches, since the walker's place is only known at
-  a mark. It ends with the pass, if the walker hasn't rejoined the line by then.
-- A `rejoin` that ends no detour of its own pass skips every span back to that pass's previous `rejoin`,
-  or else to its start, even after the last mark. It flags nothing.
-- Of two middle cells, the baseline is the lower. A cell's mean is rounded with halves going up.
-- Lag is in whole cells. It's only reported if the two lines share at least 16 cells, match there far
-  better than noise would, and match clearly worse at some other offset. The smoother the noise, as with a
-  fast walker, the better the match has to be.
+- A detour ends with its pass, if the walker hasn't rejoined the line by then.
+- A cell's mean weights each reading by how much of the cell it covers, and is rounded with halves going
+  up. Of two middle cells, the baseline is the lower. A pass that was wholly skipped has no baseline.
+- A flag gives the number of marks if that's wrong, and otherwise the first mark with no readings after it.
+- Between a flag and the choice of a line, "no line was chosen" comes before any other reason, and the
+  current line and direction are those of the flagged pass. The logger asks again at each pass's first mark.
+
+### Lag
+- Lag is in whole cells, and is measured between rows that haven't been moved. It's only reported if the
+  two lines share at least 16 cells, match there far better than noise would, and match clearly worse at
+  some other offset. The smoother the noise, as with a fast walker, the better the match has to be.
 - A lag has to line up two cells that are both over 1.5 units above their row's straight line, or both
   that far below it. So a steady slope has no lag, even when it's rounded to whole units or flattened.
 - If anomalies can be paired up in several ways, the nearest is taken, unless a further one fits
@@ -43,40 +45,35 @@ A row is one that's given as its pass ends, or one of a finished map.
 - Nor do they if an offset within `max_lag`, and 2 or more cells from the one found, lines up other
   anomalies that are over half as strong as those that it does. Strength is the sum of squared heights
   above or below the row's straight line, in the cells that the two rows share.
-- As its pass ends, a homeward row is moved by the mean of the latest lag in each direction, rounded
-  toward 0.
-- Even lines are walked outward and odd ones homeward, also after `go_to_line`. Walking a line again
-  doesn't change the rows that other lines have already given.
-- Once a line has a new row, the lags that were measured with its old one are forgotten: its own, and
-  the next line's. A flagged pass never has a say in the correction.
+- The mean that moves a homeward row as its pass ends is rounded toward 0.
+- A move leaves a walked cell blank just if its value would come from a blank or from off the row.
 
 ### The finished map
-- Each line from FIRST to LAST gives one row, from its latest good pass before any move. A line with no
-  good pass is owed, and all blank. One that was walked but wholly skipped isn't owed.
+- A line that was walked but wholly skipped isn't owed.
 - A flat map first takes the tilt out of each row that has at least 12 values. The first and the last
   third of its values, rounding their number down, each give a point: the median cell and the median
   value. The height of the straight line through those is rounded with halves going up, and subtracted
   from each value. So is the row's new median. Of two middles, these medians are the lower.
 - Each row's lag is measured afresh against the map's row before it, after any flattening. So line
-  FIRST has none. Any two neighboring lines that both have a lag are a pair, and pairs may overlap. With
-  five pairs or more, the map's lag is the median of the pairs' exact means. With fewer, it's the mean of
-  the outward lines' median and the homeward lines'. Of two middles, these medians are the exact mean.
-  The lag is rounded with halves going away from 0. If either direction has no lag, the map has none and
-  nothing moves.
-- If the lag is given, none is measured, and both counts are 0.
+  FIRST has none. If the lag is given, both counts are 0.
+- Any two neighboring lines that both have a lag are a pair, and pairs may overlap. With five pairs or
+  more, the map's lag is the median of the pairs' exact means. With fewer, it's the mean of the outward
+  lines' median and the homeward lines'. Of two middles, these medians are the exact mean. The lag is
+  rounded with halves going away from 0.
 - Outward rows move toward the first mark by half of the lag, rounded toward 0, and homeward rows toward
   the last mark by the rest. A negative lag reverses both.
-- A map is only filled if that's asked for, and then last, after any flattening and the move. Each blank
-  cell of walked ground takes the nearest value that its row had before filling, if that's at most 3
-  cells away. Of two as near, it takes the one toward the first mark, in a homeward row too. The value
-  may come from beyond a mark or a detour. Skipped ground isn't filled, however narrow, or counted as
-  filled.
-- ` fill` has to end the request, and is garbled anywhere else. Once a filled map is saved, the logger
-  prints `Cells filled: N.`, even for 0, after `Mapped lines …` and before any `Still to walk: …`.
-- A request is refused for the first of these that applies: no file was named (the logger), FIRST is
-  above LAST, it's for over 10,000 lines, a given lag is beyond `max_lag` either way, or the file can't
-  be written (the logger). Any earlier map stays whole, the survey goes on, and the exit code is 1.
+- Filling comes after any flattening and the move. Of two values that are as near, a cell takes the one
+  toward the first mark, in a homeward row too. The value may come from beyond a mark or a detour.
+
+### The logger
+- An empty line of input is passed over. A reading, or the N of `line N`, may have a sign, and spaces or
+  tabs before it but not after.
 - The words of `map` have one space between them. FIRST and LAST run from 0 to 4294967295, as in
   `line N`, and a lag has to fit in 64 bits. Anything else is garbled, even if no file was named.
-- The logger writes a map beside FILE and then renames it, so the folder has to be writable. An existing
-  FILE has to be a writable ordinary file, or a link to one, and keeps its permissions.
+- A map is refused for the first of these that applies: `no file was named`, `the lines are backward`,
+  `too many lines`, `the lag is too large` and `the file can't be written`.
+- Once a filled map is saved, the logger prints `Cells filled: N.`, even for 0, after `Mapped lines …` and
+  before any `Still to walk: …`.
+- A map is written beside FILE and then renamed, so the folder has to be writable, and any other hard link
+  to FILE keeps what it had. An existing FILE has to be a writable ordinary file, or a symbolic link to
+  one, and keeps its permissions. It can't be the logger's standard input, output or error, by any name.

@@ -1,87 +1,121 @@
 # Field Walk Gridder
-A library for a C logger, which turns the magnetometer readings from a back-and-forth walk into map
-rows. It spreads readings between marks, reverses alternate passes, subtracts each pass's median and
-corrects for lag. Each row is ready as soon as its pass ends, and the finished map can be asked for at
-any time.
+The gridder helps an archaeology society to find buried ditches. A volunteer carries a magnetometer up and
+down a field, and presses a button at measured marks. The gridder turns those readings and presses into a
+map, and corrects for the walker's pace, their direction and the instrument's drift. It's a library for a
+C program, and it comes with a small logger that calls it.
 
-## Try it
-This builds the library and hosts/c/logger.c, a small logger that reads standard input.
+## How a field is walked
+The field is laid out in parallel **lines**, which are numbered from 0. Every line has **marks** at the
+same distances, including one at each end. The ground from one mark to the next is a **span**.
+
+One walk along a line is a **pass**. Even lines are walked **outward**, from the first mark to the last,
+and odd lines are walked **homeward**, from the last mark to the first. Each good pass gives a **row** of
+equal **cells**, which always runs from the first mark to the last. A span's readings are spread evenly
+over its cells. The row's median is its **baseline**, and is subtracted to take out the drift.
+
+A sensor that answers late puts a ditch too far along in both directions, so a straight ditch looks like
+a zip. The **lag** is how many cells later one pass meets the ditch than the pass beside it did. The
+gridder measures it by matching the **anomalies** of neighboring lines, which are the places where they
+stand out. It then moves the rows to correct it, which leaves a few blank cells at one end of each row
+and beside each obstacle.
+
+## From a walk to a finished map
+First build the library and the logger.
 ```sh
 stet release gridder.stet --lib c -o dist/c
 cc -O2 -iquote dist/c hosts/c/logger.c dist/c/gridder_rt.c dist/c/libgridder.a -pthread -lm -o dist/logger
 ```
-The logger's arguments are the largest lag and then the marks, all in cells. Each line of its input
-is a reading, `mark`, `leave`, `rejoin`, `end`, `line N` or a request for a map. It prints each row as
-CSV, after its line number. It exits with 1 if any input was garbled, a pass was refused because no line
-was chosen, a map was refused, or the last pass was left unfinished.
-```sh
-printf '%s\n' mark 50 52 mark 90 90 50 50 mark end  mark 20 60 mark leave 7 rejoin mark end |
-  dist/logger 0 0 2 4 2>/dev/null
-# 0,0,2,40,0
-# 1,,,40,0
-```
-This maps a simulated 30 m square with two ditches and a pond, at four cells to the meter.
-```sh
-python3 hosts/c/simulated_field.py | dist/logger 12 0 40 80 120 > dist/map.csv
-```
+Start the logger as `logger --map FILE MAX_LAG MARK...`. `MAX_LAG` is the largest lag to look for, and it
+and the marks are given in cells. Each line of the logger's input is a whole-number reading or a button.
 
-## In the field
-- Walk line 0 outward, line 1 homeward, and so on. Press **mark** at every mark, including the first
-  and the last, and then **end**. Keep a steady pace from one mark to the next.
-- At an obstacle, press **leave**, go around it, and press **rejoin**. Still press **mark** as you
-  draw level with each mark. The map stays blank from the mark before the detour to the mark after.
-  If the detour has no **leave** in this pass, because you missed it or went round the turn, **rejoin**
-  blanks everything back to the pass's previous **rejoin**, or else to its start.
-- If a pass is flagged, choose the **line** to walk next: the same one to repeat it, the next to carry
-  on, or any other. Until you do, every pass is refused, since the readings can't show where you went.
-  The logger asks again at the first mark of each such pass. You can also choose a line at any other
-  time, to redo one or to leave one until later.
+1. Press `mark` at every mark, including the first and the last, and then press `end`. Keep a steady pace
+   within each span. The logger prints the row at once, after its line number, and names the next line.
+2. At an obstacle, press `leave`, go around it, and press `rejoin`. Still press `mark` as you draw level
+   with each mark. Every span that the detour touches stays blank.
+3. A pass is flagged with `REPEAT` if it has the wrong number of marks, or a walked span with no readings.
+   Enter `line N` to say where you'll walk next, since every pass is refused until you do. You can also
+   choose a line at any other time, to redo one or to leave one until later.
+4. Enter `map FIRST LAST` to replace FILE with the finished map of those lines. Each row comes from its
+   line's latest good pass. A line that has none is **owed**, and its row is blank. You can ask at any time.
 
-Take care with these:
-- After a forgotten or doubled **end**, "carry on" offers the wrong line. Count the lines yourself.
-- Choosing a line drops an unfinished pass, so press **end** first.
-- A forgotten **rejoin** blanks the rest of the pass, even on a repeat, which then replaces the good row.
-
-## The finished map
-Put `--map FILE` before the logger's other arguments. The input `map FIRST LAST` then replaces FILE with
-one row for each of those lines, in order, from its latest good pass. A line that has none is owed, and
-its row is blank. You can ask during a pass or a wait, and the survey goes on as if you hadn't.
+This walk has three marks and rows of four cells. The walker misses a mark on line 1 and repeats it, and
+then goes around an obstacle on line 2.
 ```sh
-printf '%s\n' 'line 2' mark 90 0 mark 0 0 mark end  'line 0' mark 0 0 mark 0 70 mark end  'map 0 4' |
-  dist/logger --map dist/map.csv 0 0 2 4 2>&1 | tail -2
-# Mapped lines 0 to 4: no lag (0 outward, 0 homeward).
-# Still to walk: 1, 3-4.
+printf '%s\n' mark 50 52 mark 90 90 50 50 mark end \
+  mark 20 60 20 20 mark end 'line 1' mark 20 60 mark 20 20 mark end \
+  mark leave 7 rejoin mark 70 30 mark end \
+  'map 0 3' | dist/logger --map dist/map.csv 0 0 2 4 2>&1 >dist/rows.csv | tail -2
+# Mapped lines 0 to 3: no lag (0 outward, 0 homeward).
+# Still to walk: 3.
 cat dist/map.csv
-# 0,0,0,0,70
-# 1,,,,
-# 2,90,0,0,0
+# 0,0,2,40,0
+# 1,0,0,40,0
+# 2,,,40,0
 # 3,,,,
-# 4,,,,
 ```
-The map has one lag, which is measured afresh between its own rows. Each two neighboring lines that both
-have a lag give their mean, and the map takes the median of those. With fewer than five such pairs, it
-takes the mean of the outward lines' median lag and the homeward lines'. Each direction is moved back by
-half of it, so early rows are corrected too. If either direction has no lag, nothing moves.
+Those rows are too short to show a lag. This simulated 30 m square has two ditches and a pond, at four
+cells to the meter. The counts say how many lines gave a lag in each direction.
+```sh
+(python3 hosts/c/simulated_field.py; echo 'map 0 29') |
+  dist/logger --map dist/map.csv 12 0 40 80 120 2>&1 >dist/rows.csv | tail -1
+# Mapped lines 0 to 29: lag 3 (9 outward, 10 homeward).
+```
+Set `MAX_LAG` to cover the lag, plus how far a slanting ditch moves from one line to the next. If it's
+narrower, that ditch gives no lag in at least one direction. If it's much wider, an anomaly is now and then
+matched with another that looks like it. A `MAX_LAG` of 0 moves nothing.
 
-| Input | What it does |
+A request for a map can end with any of these options, in this order, as in `map 0 29 flat lag 3 fill`.
+
+| Option | What it does |
 |-|-|
-| `map 0 29 flat` | First takes the tilt out of each row that has 12 values or more. Use it if drift during a pass leaves stripes. |
-| `map 0 29 lag 3` | Uses a lag that you know, and measures none. |
-| `map 0 29 fill` | Closes the small holes that the move leaves, such as those at the ends of rows. |
-| `map 0 29 flat lag 3 fill` | Does all three. Any that you use have to come in this order. |
+| `flat` | It takes the tilt out of each row. Use it if drift during a pass leaves stripes. |
+| `lag N` | It uses a lag that you know, and measures none. |
+| `fill` | It closes the small holes that moving the rows leaves, and says how many cells it filled. |
 
-Filling comes last. A blank cell takes the nearest value in its own row, if that's at most 3 cells away,
-and of two the one toward the first mark. **A filled cell is a copy and not a reading,** and the file
-doesn't mark it, so the logger tells you how many there are, as in `Cells filled: 4.` Ground that you
-skipped stays blank, and so do owed lines.
+If a map is refused, the logger prints `No map: REASON.`, leaves any earlier map whole and carries on. It
+won't save through a symbolic link that leads to no file, so create a memory card's file before you link
+to it. It exits with 1 if any input was garbled, a pass or a map was refused, or the last pass was never
+ended. NOTES.md has the exact rules.
 
-A refusal prints `No map: REASON.` and leaves any earlier map whole. The reason is the first of these
-that applies: `no file was named`, `the lines are backward`, `too many lines` (over 10,000), `the lag is
-too large` (a given one, beyond the largest lag either way) and `the file can't be written`. The last is also
-given if FILE, by any name, is the logger's own standard input, output or error, or is a link that leads
-to no file. So create the file on a memory card before you link to it.
+## What can go wrong
+The likeliest trouble comes first.
 
-## From C
+1. **The rows that are printed as you walk are only a guide,** so use the finished map. Outward rows stay
+   where they were walked, and homeward rows are only moved to fit them once each direction has a lag.
+   The latest lags are used, so a false one, or an old one from another slant, can move rows wrongly.
+2. **Press `end` once after each pass.** If it's forgotten or doubled, "carry on" offers the wrong line,
+   so count the lines yourself. Choosing a line drops an unfinished pass.
+3. **A slip with `rejoin` blanks good ground, with no flag.** A forgotten one blanks the rest of the pass,
+   even on a repeat that replaces a good row. One with no `leave` in its own pass blanks everything back to
+   the previous `rejoin` or the start of the pass, even after the last mark.
+4. **An odd pace isn't flagged.** So a missed `mark` and an extra one cancel out unnoticed, unless the
+   extra one came with no reading since the last.
+5. **A restart forgets earlier passes.** The next map replaces FILE without them, so name another file.
+6. **A baseline is one level.** Drift during a pass, or a detour on sloping ground, leaves a stripe unless
+   the map is flat. A ditch that runs along more than half of a line is taken for its baseline.
+7. **A measured lag can be wrong,** so give the lag if you know it. With only one or two lags in a
+   direction, one false match of nails or smooth noise moves every row. Even with full counts, slanting
+   furrows, a steady gait, a broad pit with drift, and an anomaly at a detour or a line's end can mislead.
+   A ditch that moves by a fraction of a cell a line can leave the map's lag a cell out.
+8. **Two ditches that slant different ways give no lag,** unless one is much stronger. They can give a
+   wrong one if `MAX_LAG` doesn't cover both, if the lines share something much stronger such as a hill,
+   or where unlike ditches cross. Broad ones whose slants differ by less than their width can be a cell out.
+9. **A filled cell is a copy and not a reading,** and the file doesn't mark it. Filling leaves a hole
+   wherever ground was skipped, and can't close all that the move leaves if the lag is over 6 either way.
+10. **Flattening removes a real slope too,** and takes an anomaly for tilt if it fills half of a row's
+    first or last third. On sloping ground, a detour can let one nail tilt a flattened row. A row that
+    falls toward the last mark can keep some tilt if a detour lies in the middle of one of those thirds.
+11. **A garbled reading doesn't flag its pass.** The logger reports it, and spreads the span's other
+    readings over the gap.
+12. **Coarse readings can hide a lag or make one.** An anomaly has to stand over 1.5 units clear of the
+    slope. A false lag can come from readings that were scaled up after rounding, or from a slope of
+    several units a reading that's walked at the same pace on both lines.
+13. **The logger can't see through a pipe.** It refuses to save a map over its own input or output, but
+    with `cat log | logger --map log …` the map still replaces log.
+
+## Calling it from C
+hosts/c/logger.c is a whole program to copy, and dist/c/gridder.h describes every call. This shorter one
+walks a line and asks for a map.
 ```c
 #include <stdio.h>
 #include "gridder.h"
@@ -120,163 +154,67 @@ int main(void) {
   gridder_drop_Survey(survey);
 }
 ```
-For a filled map, call `gridder_Survey_filled_map` with the same arguments. The map's `filled_count` says
-how many cells were filled.
+For a filled map, call `gridder_Survey_filled_map` with the same arguments.
 
-dist/c/gridder.h describes every call. `gridder_Survey_is_waiting_for_line` says whether the walker has
-to choose a line. Readings are 32-bit integers in any unit, taken at a steady rate. Use a survey from
-one thread at a time. It keeps 16 bytes for each cell that's been walked. A map takes up to 32 more for
-each of its cells while it's drawn, and 16 even in an owed row. Running out of memory ends the process,
-unless the call is inside `gridder_TRY`.
-
-Lag is found by correlating each pass with the line before it. As a pass ends, an outward row stays put,
-and a homeward one is moved to fit. A move leaves that many cells blank at one end and beside each obstacle.
-Lag in one direction can't be told from a slanting ditch, so a row is only moved once a lag is known
-in each direction. Line 1 is therefore usually left unmoved.
-
-Two lines have no lag if another offset would line up other anomalies that are over half as strong. So
-two like ditches that slant different ways give none, and a much stronger one gives its own.
-
-Set `max_lag` to cover the lag, plus how far a slanting ditch moves from one line to the next.
-Narrower, and that ditch gives no lag in at least one direction. Much wider, and an anomaly is now and
-then matched with a different one that looks like it. A `max_lag` of 0 moves nothing.
-NOTES.md has the details.
-
-## Limits
-Of any lag:
-- Full counts don't prove a lag. Slanting furrows, a steady gait, a broad pit with drift, and an anomaly
-  at a detour or the line's end can mislead on every line. Give the lag if you know it.
-- Two ditches are only told apart if `max_lag` covers the lag plus the slant of each, and the two lines
-  share nothing much stronger, such as a hill. Broad ones whose slants differ by less than their width
-  can give a lag that's a cell out, and unlike ones can give a wrong lag where they cross.
-- An anomaly has to stand over 1.5 units clear of the slope, or it's taken for rounding. Larger steps in
-  a slope can still give a false lag. They come from readings that were scaled up after rounding, or from
-  a slope of several units a reading that's read at the same pace on both lines.
-
-Of the finished map:
-- A restart forgets earlier passes. Their lines are owed again, and the next map replaces FILE without
-  them, so name another file.
-- The logger can't see through a pipe. With `cat log | logger --map log …`, the map still replaces log.
-- A few lags can mislead. With one or two in a direction, a single false one changes the map's lag, and
-  that moves every row.
-- A ditch that moves by a fraction of a cell a line can leave the map's lag a cell out.
-- On sloping ground, a detour can leave a stripe, or let one nail tilt a flattened row.
-- Flattening removes a real slope too, and an anomaly that fills half of a row's first or last third
-  is taken for tilt.
-- A row that falls toward the last mark can keep some of its tilt, if it has a detour in the middle of
-  its first or last third. Flattening takes the lower of two middle cells and the lower of two middle
-  values, and on a falling row those belong to different cells.
-- Filling leaves a hole wherever ground was skipped, however narrow. It also leaves part of the seam if
-  the lag is over 6 either way, since some rows then move by more than 3 cells.
-
-Of the rows that are given as each pass ends, and of the passes that go into either:
-- Outward rows stay where they were walked, so all of these rows are displaced outward by the lag of
-  one pass. Until a lag is known in each direction, homeward rows are out of step with them.
-- A pass's baseline is one level. Drift during a pass stays in its row, except in a flat map. A ditch
-  that runs along more than half of a line is taken for that line's baseline.
-- Only the latest lag each way counts, so one false lag can move homeward rows until the next is
-  measured in its direction. Nails on neighboring lines look like a narrow ditch, and smooth noise
-  matches now and then.
-- The latest lag may be from many lines back. If a slanting ditch gives a lag in only one direction,
-  that's averaged with any older one in the other, and rows can be moved by the wrong amount.
-- A garbled reading doesn't flag a pass. The logger reports it and saves the row, with that span's
-  other readings spread over the gap.
-- Nor does a **rejoin** with no **leave**. One that's pressed by mistake can blank the whole pass so far,
-  even after the last mark.
-- Nor does an odd pace. So a missed press and an extra one in the same pass cancel out unnoticed,
-  unless the extra one came with no reading since the last.
+Readings are 32-bit integers in any unit, taken at a steady rate. Use a survey from one thread at a time.
+It keeps 16 bytes for each cell that's been walked. A map takes up to 32 more for each of its cells while
+it's drawn, and 16 even in an owed row. Running out of memory ends the process, unless the call is inside
+`gridder_TRY`.
 
 ## What's proved
-These hold for any readings and presses, in every call that returns. The numbers are those of the
-rules in NOTES.md.
+These hold for any readings and presses, in every call to the library that returns. The numbers are those
+of the rules in NOTES.md, and the comments on the claims use them too.
 
-**It isn't proved that a measured lag is the true one, or that flattening takes out the tilt.** The
-rules below say how a lag or a flattened row is used. They'd all hold if it were wrong.
+**It isn't proved that a measured lag is the true one, or that flattening takes out the tilt.** The rules
+below say how a lag or a flattened row is used, and would all hold if it were wrong.
 
-Of the rows that are given as each pass ends:
-
-1. Every row has as many cells as the last mark says.
-2. Every row runs from the first mark to the last. Before the baseline and the lag are corrected, each
-   cell is the weighted mean of its share of what was read between its two marks, rounded to a whole
-   number. So it lies between the lowest and the highest of those readings.
-3. Ground between two marks stays blank if the presses show that the walker was off the line for any
-   of it, however the row is moved, and nothing that was read there is used. A **rejoin** with no
-   **leave** shows that of all the ground since the pass's previous one, or its start. Any other cell
-   has a value, unless the lag correction would fetch it from a blank or from off the row.
-4. A pass is flagged exactly when it has the wrong number of marks, or the walker stayed on the line
-   from one mark to the next and nothing was read. The reason gives that number, or the first such mark.
-   - After a flag, and only then, the survey waits for `go_to_line`, with any line. Until that call,
-     every pass is refused instead, because no line was chosen, and the current line doesn't change.
-   - Once a line is chosen, the survey is just as it would have been if the flagged pass and any
-     number of refused ones had never been walked.
-5. A row's baseline, which is subtracted from it, is its median. Adding the same amount to every reading
-   of a pass changes that baseline and nothing else, in that row or any later one.
-6. An outward row is never moved, and depends on its own pass alone. A homeward row is moved by the
-   mean of the latest lag in each direction if both are known, and by no more than `max_lag`.
-   - A lag is measured between the unmoved rows of neighboring lines, which share 16 cells or more.
-   - A good pass replaces its own line's row, and any lags that were measured with the old one are
-     forgotten. Its own lag is kept, and the survey moves on a line. Nothing else changes.
-   - `go_to_line` only forgets the pass in progress, sets the line and ends any wait.
-   - A line that's walked again straight away gives the row, and leaves the lags, that it would have
-     if the first pass had never been walked.
-   - Errors don't add up. If three lines are walked one after another and the last two have a lag, the
-     third's row doesn't depend on anything before those passes. Until then, an older lag is still used.
-7. No row is moved unless an outward line and a homeward line each have a lag that isn't forgotten.
-
-Of the finished map:
-
-8. With the same marks, `max_lag` and request, a map depends only on the latest good pass of each of its
-   own lines, whatever else was walked and in whatever order. That goes for a filled map too.
+1. Every row has as many cells as the last mark says. A map has one row for each of its lines, in order.
+2. Every row runs from the first mark to the last. Before it's corrected, each cell is the rounded mean of
+   its share of its span's readings. A row is then that pass less its baseline, flattened in a flat map,
+   and moved. Nothing else changes it, apart from filling.
+3. A span stays blank if the presses show that the walker was off the line for any of it, however the row
+   is moved or filled. Nothing that was read there is used.
+4. A pass is flagged exactly when it has the wrong number of marks, or a walked span with no readings.
+   Every pass is then refused until a line is chosen. After that, the survey is just as it would have been
+   if those passes had never been walked.
+5. A baseline is its row's median. Adding the same amount to every reading of a pass changes that baseline
+   and nothing else, in any row or map.
+6. No row is moved by more than the largest lag.
+   - As its pass ends, an outward row stays put, and a homeward one is moved by the mean of the latest lag
+     in each direction. In a map, each direction is moved back by half of the map's lag.
+   - Errors don't add up. If three lines are walked in turn and the last two have a lag, the third's row
+     depends on nothing before those passes.
+   - A line's new row replaces its old one, and the lags that were measured with that are forgotten. If
+     it's walked again straight away, the first pass leaves no trace.
+7. No row is moved unless both an outward and a homeward line have a lag, or a map is given its lag.
+8. With the same marks, largest lag and request, a map depends only on the latest good pass of each of its
+   own lines. A line is owed exactly when it has no good pass.
 9. Asking for a map can't change the survey, since the compiler only lets that call read it.
-10. A filled map has the same lag, counts of lags and owed lines as the unfilled one, and every cell
-    that had a value keeps it.
-    Each blank cell of walked ground takes the nearest value that its own row had before filling, if
-    that's at most 3 cells away, and of two the one toward the first mark. No other cell is filled, and
-    `filled_count` is the number that were.
+10. Filling gives each blank cell of walked ground the nearest value that its row had, if that's at most 3
+    cells away, and counts those cells. It changes nothing else in the map.
 
-Rules 1, 2, 3, 5, 6 and 7 hold of a map as follows. It has one row for each line, in order, with as many
-cells as the last mark says.
-- Before any filling, each row is its line's latest good pass, flattened if that was asked for, and
-  moved back by half of the map's lag. If the lag is odd, homeward rows move the extra cell.
-- Ground that was skipped stays blank, even in a filled map.
-- A line is owed exactly when it has no good pass, and its row is then blank.
-- The lag is within `max_lag`. A given one is used as it is. Otherwise there's only a lag if an
-  outward line and a homeward line of the map each have one.
-- The library refuses a map exactly when the lines are backward, there are over 10,000, or a given
-  lag is beyond `max_lag`. It gives the first of those reasons that applies.
-- Adding the same amount to every reading of a pass doesn't change the map.
+The library refuses a map exactly when the lines are backward, there are over 10,000, or a given lag is
+beyond the largest. No index is out of range and no sum overflows, apart from counts that would take
+centuries to.
 
-`current_line`, `direction`, `marks_pressed` and `is_waiting_for_line` give the line, the direction,
-the count and the wait that `end_pass` would use.
-
-No index is out of range and no sum overflows, apart from counts that would take centuries to.
-
-The proofs are of the Stet source. They stop at the calls in gridder.h, and don't cover running out of
-memory. Most of the claims are on `Survey.end_pass`, `Survey.map` and `Survey.filled_map`. events.stet
-says what the presses mean, and laws.stet has the rules that compare two surveys.
-
-A released gridder.h lists `Survey`'s four `every method` claims as "not proved". The header is wrong
-about that: `stet prove --list-claims` shows each as proved for every method that it covers, and a
-method that breaks one fails `stet prove`. A header from `stet build` calls every claim unproved,
-since a build proves nothing.
+The proofs are of the Stet source, and don't cover running out of memory. Most of the claims are on
+`Survey.end_pass`, `Survey.map` and `Survey.filled_map`, and laws.stet has those that compare two surveys.
+A released gridder.h wrongly lists `Survey`'s four `every method` claims as not proved, and one from
+`stet build` says that of every claim. `stet prove --list-claims` shows that they are.
 
 ## What's only tested
-- Whether two lines have a lag, and what it is. The proofs would hold if none were ever found, or a
-  wrong one within `max_lag`. The search is tried on simulated ditches, furrows, slopes, iron, and
-  rough and smooth noise, and so is that correcting lag improves the map. Neither has been tried on a
-  real survey yet. Limits, above, says what can still give a false lag.
-- That one ditch at a steady slant moves a row by the true lag or not at all. That's tried without
-  noise, at each `max_lag` up to 10.
-- That a ditch that turns a corner gives the map its true lag, that two narrow ones that slant opposite
-  ways give the true lag or none, and that a rounded slope gives none. The ditches are tried without
-  noise, at slants of up to 4 cells a line.
-- That a replaced pass changes no later row when other lines were walked before its repeat.
-- The search for a lag within a whole survey. It's compared with a slow model on made-up fields that have
-  detours, uneven marks, flagged and refused passes, and lines walked again. The model has the same
-  thresholds, so it can't show that they're well chosen.
-- The values that flattening gives, that every lag in a map is counted, and how the map's lag is worked
-  out from them. The same model checks those, and simulated fields show that the map is nearer the
-  ground for being moved.
-- The C logger and the library as C calls it, on fields of up to a million readings and maps of 10,000
-  lines. That includes its messages, that a failed save leaves the earlier map whole, and that a save
-  never replaces a symbolic link or the logger's own input or output.
+The gridder hasn't been tried on a real survey yet. These are tested on simulated ground.
+
+- Whether two lines have a lag, and what it is (rule 11), is tried on ditches, furrows, slopes, iron and
+  noise. Ditches that slant, turn a corner or cross are tried without noise. The proofs would hold if no
+  lag were ever found.
+- How a map's lag is chosen, that every lag is counted, and the values that flattening gives are compared
+  with a slow model. The model shares the search's thresholds, so it can't show that they're well chosen.
+- Simulated fields show that correcting lag brings the map nearer to the ground.
+- Made-up walks show that a replaced pass changes no later row, even if other lines were walked before its
+  repeat (rule 6).
+- The logger, and the library as C calls it, are tried on up to a million readings and maps of 10,000
+  lines. That covers the messages, that a failed save leaves the earlier map whole, and that a save never
+  replaces a symbolic link or the logger's own input or output (rule 12).
+
+`stet prove` checks the proofs, and `stet test --scripts` runs the tests.
